@@ -1,0 +1,21 @@
+# Notes
+
+## Open questions about the spec
+- **How do two equally large groups compare?** We take "favoring longer-standing players" to mean
+  that the group with the longest-standing player who is in only one of them wins.
+- **What is a delay?** Consoles share no clock, so we use the round trip, and the slower of a
+  pair's two measurements. A tie for host goes to the longer-standing player.
+- **May the new group be a minority of the old one?** We allow it, down to one player. The spec
+  only asks for a majority to ratify it.
+- **Does the host change when nobody has to leave?** We say no. A new session always removes
+  somebody, and nobody joins or comes back.
+
+## Rules that must always hold
+1. One session number never has two different rosters or hosts, on any console.
+2. Nobody is removed until more than half of the old session has voted for that group and host.
+3. Every pair of players who stay connects both ways, by the agreed reports.
+4. No larger group could have stayed, and a tie favors the longer-standing players.
+5. Nobody in the group has a lower worst-case delay than its host.
+6. Nobody is removed from a session whose links have all kept working. When links stay broken and
+   a majority can still pass messages around, the session moves on.
+7. Everyone who is removed gets a reason, which is true of the agreed reports.
