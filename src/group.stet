@@ -1,0 +1,48 @@
+// Players, and sets of them.
+
+pub const max_players = 8
+
+// Players are numbered in the order that they joined, so player 0 is the longest-standing.
+pub type Player = Int where 0 <= it < max_players
+
+// Player 0 is the highest bit. So of two groups, the one with the greater `bits` has the
+// longest-standing player who is in only one of them.
+pub data Group { bits: u8 }
+
+pub fn Group.has(self, player: Player) -> Bool { @bits & bit(player) != 0 }
+
+pub fn Group.size(self) -> Int { @bits.count_ones() }
+
+// Returns the group of all players who pass the test.
+pub fn Group.matching(is_in: pure fn(Player) -> Bool) -> Group {
+  claim every player: Player { result.has(player) == is_in(player) }
+
+  var bits: u8 = 0
+  for player in 0..max_players {
+    if is_in(player) { bits |= bit(player) }
+  }
+
+  Group { bits }
+}
+
+// Returns the members, with the longest-standing first.
+pub fn Group.players(self) -> List<Player> {
+  var players = List<Player>()
+  for player in 0..max_players {
+    if @has(player) { players.push(player) }
+  }
+
+  players
+}
+
+// Whether this group has more than half of `whole`. Players from outside `whole` don't count.
+pub fn Group.is_majority_of(self, whole: Group) -> Bool {
+  2 * (@bits & whole.bits).count_ones() > whole.size()
+}
+
+// Whether this group should stay in preference to `other`.
+pub fn Group.outranks(self, other: Group) -> Bool {
+  if @size() != other.size() { @size() > other.size() } else { @bits > other.bits }
+}
+
+fn bit(player: Player) -> u8 { u8(0x80) >> player }
