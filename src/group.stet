@@ -11,7 +11,11 @@ pub data Group { bits: u8 }
 
 pub fn Group.has(self, player: Player) -> Bool { @bits & bit(player) != 0 }
 
-pub fn Group.size(self) -> Int { @bits.count_ones() }
+pub fn Group.size(self) -> Int {
+  claim result == range_list(0, max_players).count(player => @has(player))
+
+  @bits.count_ones()
+}
 
 // Returns the group of all players who pass the test.
 pub fn Group.matching(is_in: pure fn(Player) -> Bool) -> Group {
@@ -37,11 +41,26 @@ pub fn Group.players(self) -> List<Player> {
 
 // Whether this group has more than half of `whole`. Players from outside `whole` don't count.
 pub fn Group.is_majority_of(self, whole: Group) -> Bool {
+  claim result
+    == (2 * range_list(0, max_players).count(player => @has(player) and whole.has(player))
+      > whole.size())
+
   2 * (@bits & whole.bits).count_ones() > whole.size()
 }
 
 // Whether this group should stay in preference to `other`.
 pub fn Group.outranks(self, other: Group) -> Bool {
+  claim if @size() != other.size() { result == (@size() > other.size()) }
+
+  // A tie goes to the group with the longest-standing player who is in only one of them.
+  claim if @size() == other.size() {
+    result == any player in 0..max_players {
+      @has(player)
+        and not other.has(player)
+        and every older in 0..max_players { older >= player or @has(older) == other.has(older) }
+    }
+  }
+
   if @size() != other.size() { @size() > other.size() } else { @bits > other.bits }
 }
 

@@ -1,4 +1,23 @@
 // Helpers that several modules' tests share.
-import ./group { Group }
+import ./group { Group, Player, max_players }
+import ./links { Link, Report, Reports }
 
 pub fn group_of(players: [Int]) -> Group { Group.matching(player => players.has(player)) }
+
+pub fn first_players(count: Int) -> Group { Group.matching(player => player < count) }
+
+// Returns reports in which every link works, with a round trip of 40ms, apart from those in `cut`.
+pub fn reports_without(cut: [(Player, Player)]) -> Reports {
+  healthy: Report? = [Link.two_way(40ms); max_players]
+  var reports = Reports { by_player: [healthy; max_players] }
+  for (a, b) in cut {
+    set_link(edit reports, a, b, :silent)
+    set_link(edit reports, b, a, :silent)
+  }
+
+  reports
+}
+
+pub fn set_link(edit reports: Reports, reporter: Player, peer: Player, link: Link) {
+  if edit reports.by_player[reporter] is some(report) { report[peer] = link }
+}

@@ -1,0 +1,52 @@
+// Chooses who stays, from a set of link reports.
+import ./group { Group, Player, max_players }
+import ./links { Reports }
+
+// Every member of `group` comes from `pool`, has reported, and reports a two-way link to each of
+// the others.
+pub spec fn is_supported(group: Group, pool: Group, reports: Reports) -> Bool {
+  every a: Player {
+    if group.has(a) {
+      pool.has(a) and reports.by_player[a] is some(report) and every b: Player {
+        if group.has(b) and b != a { report[b] is :two_way(_) }
+      }
+    }
+  }
+}
+
+// Returns the largest group within `pool` in which every pair connects both ways. A tie goes to the
+// longer-standing players. It's empty only if nobody in the pool has reported.
+pub fn best_group(pool: Group, reports: Reports) -> Group {
+  claim is_supported(result, pool, reports)
+  claim every other: Group {
+    if is_supported(other, pool, reports) { not other.outranks(result) }
+  }
+
+  // Eight players have only 256 subsets, so try them all. Starting from the full one means that
+  // most of the rest are outranked before their links are looked at.
+  var best = Group { bits: 0 }
+  for bits in reverse 0..256 {
+    invariant every other: Group {
+      if other.bits >= bits and is_supported(other, pool, reports) { not other.outranks(best) }
+    }
+
+    candidate = Group { bits: u8(bits) }
+    if candidate.outranks(best) and can_stay(candidate, pool, reports) { best = candidate }
+  }
+
+  best
+}
+
+fn can_stay(group: Group, pool: Group, reports: Reports) -> Bool {
+  claim result == is_supported(group, pool, reports)
+
+  for a in 0..max_players {
+    if not group.has(a) { continue }
+    if not pool.has(a) { return false }
+    for b in 0..max_players {
+      if group.has(b) and reports.delay(a, b) is none { return false }
+    }
+  }
+
+  true
+}

@@ -1,0 +1,72 @@
+import random
+import ./helpers { first_players, group_of, reports_without, set_link }
+
+test "everyone stays while every link works" {
+  expect best_group(first_players(8), reports_without([])) == first_players(8)
+  expect best_group(group_of([1, 4, 6]), reports_without([])) == group_of([1, 4, 6])
+}
+
+test "the newer of two players who can't connect leaves" {
+  expect best_group(first_players(4), reports_without([(1, 2)])) == group_of([0, 1, 3])
+}
+
+test "the longest-standing player leaves if that keeps more people" {
+  expect best_group(first_players(4), reports_without([(0, 1), (0, 2)])) == group_of([1, 2, 3])
+}
+
+test "a link counts only if both ends vouch for it" {
+  var reports = reports_without([])
+  (reporter, peer) = each((0, 2), (2, 0))
+  set_link(edit reports, reporter, peer, each(:silent, :one_way))
+  expect best_group(first_players(3), reports) == group_of([0, 1])
+}
+
+test "a player who hasn't reported can't stay, even alone" {
+  var reports = reports_without([(1, 2)])
+  reports.by_player[0] = none
+  expect best_group(first_players(3), reports) == group_of([1])
+  expect best_group(group_of([0]), reports) == group_of([])
+}
+
+// Most of the links work, since large groups are rare otherwise. Few delays are used, so that
+// there are ties.
+fn random_reports(seed: u32) -> Reports {
+  var rng = random.new(seed), reports = reports_without([])
+  for a in 0..max_players {
+    for b in 0..max_players {
+      set_link(edit reports, a, b, match rng.below(16) {
+        0 => :silent
+        1 => :one_way
+        else => :two_way(rng.between(1, 4) * 10ms)
+      })
+    }
+
+    if rng.below(12) == 0 { reports.by_player[a] = none }
+  }
+
+  reports
+}
+
+fn vouches(reports: Reports, a: Player, b: Player) -> Bool {
+  reports.by_player[a] is some(report) and (a == b or report[b] is :two_way(_))
+}
+
+// Grows every fully connected list of players, then takes the longest, and the first in
+// dictionary order among those.
+fn model_group(pool: [Player], reports: Reports) -> List<Player> {
+  var groups: List<List<Player>> = [[]]
+  for player in pool {
+    for known in copy groups {
+      grown = known + [player]
+      if grown.all(a => grown.all(b => vouches(reports, a, b))) { groups.push(grown) }
+    }
+  }
+
+  groups.sorted_by(players => (-players.size, players))[0]
+}
+
+test "the group matches a plain model" (seed: u32, missing: Group) {
+  pool = each(first_players(8), Group { bits: ~missing.bits })
+  reports = random_reports(seed)
+  expect best_group(pool, reports).players() == model_group(pool.players(), reports)
+}

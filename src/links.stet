@@ -1,0 +1,26 @@
+// What consoles report about their links.
+import ./group { Player, max_players }
+
+// A link, as the console at one end sees it.
+pub type Link =
+  | silent             // It doesn't hear the peer.
+  | one_way            // It hears the peer, but the peer doesn't hear it.
+  | two_way(Duration)  // They hear each other, and this is the round trip.
+
+// One console's links, by peer. Its entry for itself is ignored.
+pub type Report = [Link; max_players]
+
+// The reports that one console has collected. A report that's missing or has expired is none.
+pub data Reports { by_player: [Report?; max_players] }
+
+// Returns the slower of a pair's two measurements, or none unless both report a two-way link. A
+// player who has reported has no delay to itself.
+pub fn Reports.delay(self, a: Player, b: Player) -> Duration? {
+  from_a = try @by_player[a]
+  from_b = try @by_player[b]
+  if a == b { return 0s }
+  (:two_way(there), :two_way(back)) = (from_a[b], from_b[a]) else return none
+  max(there, back)
+}
+
+pub fn Reports.has_report_from(self, player: Player) -> Bool { @by_player[player] is not none }
