@@ -1,5 +1,4 @@
-import random
-import ./helpers { first_players, group_of, reports_without, set_link }
+import ./helpers { first_players, group_of, random_reports, reports_without, set_link }
 
 test "everyone stays while every link works" {
   expect best_group(first_players(8), reports_without([])) == first_players(8)
@@ -26,25 +25,6 @@ test "a player who hasn't reported can't stay, even alone" {
   reports.by_player[0] = none
   expect best_group(first_players(3), reports) == group_of([1])
   expect best_group(group_of([0]), reports) == group_of([])
-}
-
-// Most of the links work, since large groups are rare otherwise. Few delays are used, so that
-// there are ties.
-fn random_reports(seed: u32) -> Reports {
-  var rng = random.new(seed), reports = reports_without([])
-  for a in 0..max_players {
-    for b in 0..max_players {
-      set_link(edit reports, a, b, match rng.below(16) {
-        0 => :silent
-        1 => :one_way
-        else => :two_way(rng.between(1, 4) * 10ms)
-      })
-    }
-
-    if rng.below(12) == 0 { reports.by_player[a] = none }
-  }
-
-  reports
 }
 
 fn vouches(reports: Reports, a: Player, b: Player) -> Bool {

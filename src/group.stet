@@ -31,6 +31,8 @@ pub fn Group.matching(is_in: pure fn(Player) -> Bool) -> Group {
 
 // Returns the members, with the longest-standing first.
 pub fn Group.players(self) -> List<Player> {
+  claim result == range_list(0, max_players).filter(player => @has(player))
+
   var players = List<Player>()
   for player in 0..max_players {
     if @has(player) { players.push(player) }

@@ -1,4 +1,5 @@
 // Helpers that several modules' tests share.
+import random
 import ./group { Group, Player, max_players }
 import ./links { Link, Report, Reports }
 
@@ -20,4 +21,23 @@ pub fn reports_without(cut: [(Player, Player)]) -> Reports {
 
 pub fn set_link(edit reports: Reports, reporter: Player, peer: Player, link: Link) {
   if edit reports.by_player[reporter] is some(report) { report[peer] = link }
+}
+
+// Most of the links work, since large groups are rare otherwise. Few delays are used, so that
+// there are ties.
+pub fn random_reports(seed: u32) -> Reports {
+  var rng = random.new(seed), reports = reports_without([])
+  for a in 0..max_players {
+    for b in 0..max_players {
+      set_link(edit reports, a, b, match rng.below(16) {
+        0 => :silent
+        1 => :one_way
+        else => :two_way(rng.between(1, 4) * 10ms)
+      })
+    }
+
+    if rng.below(12) == 0 { reports.by_player[a] = none }
+  }
+
+  reports
 }

@@ -16,6 +16,14 @@ pub data Reports { by_player: [Report?; max_players] }
 // Returns the slower of a pair's two measurements, or none unless both report a two-way link. A
 // player who has reported has no delay to itself.
 pub fn Reports.delay(self, a: Player, b: Player) -> Duration? {
+  claim if a != b
+      and @by_player[a] is some(report_a)
+      and report_a[b] is :two_way(seen_by_a)
+      and @by_player[b] is some(report_b)
+      and report_b[a] is :two_way(seen_by_b) {
+    result == max(seen_by_a, seen_by_b)
+  }
+
   from_a = try @by_player[a]
   from_b = try @by_player[b]
   if a == b { return 0s }
