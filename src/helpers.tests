@@ -2,6 +2,7 @@
 import random
 import ./group { Group, Player, max_players }
 import ./links { Link, Report, Reports }
+import ./plan { Plan }
 
 pub fn group_of(players: [Int]) -> Group { Group.matching(player => players.has(player)) }
 
@@ -40,4 +41,11 @@ pub fn random_reports(seed: u32) -> Reports {
   }
 
   reports
+}
+
+// Returns a plan for `previous` to go on without `leaver`.
+pub fn plan_without(leaver: Player, previous: Group) -> Plan {
+  var reports = reports_without([])
+  reports.by_player[leaver] = none
+  Plan.of(previous, reports) else panic("somebody else has reported")
 }

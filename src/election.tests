@@ -1,0 +1,78 @@
+import ./helpers { first_players, group_of, plan_without }
+
+fn elections(count: Int) -> List<Election> {
+  first_players(count).players().map(player => Election.new(player, first_players(count)))
+}
+
+// Passes a table along a route: from its first console to the second, and so on.
+fn relay(edit consoles: List<Election>, route: [Player]) {
+  for hop in 1..route.size {
+    stances = consoles[route[hop - 1]].stances
+    consoles[route[hop]].hear(stances)
+  }
+}
+
+test "three of five ratify a plan, even through a relay, and two can't" {
+  var consoles = elections(5)
+  plan = plan_without(4, first_players(5))
+  consoles[0].open_ballot()
+  relay(edit consoles, [0, 1, 0])
+  expect not consoles[0].can_propose()
+  relay(edit consoles, [1, 2, 1, 0])
+  expect consoles[0].can_propose()
+  expect consoles[0].propose(plan) is none
+
+  relay(edit consoles, [0, 1, 0, 1])
+  expect consoles.all(console => console.outcome() is none)
+  relay(edit consoles, [1, 2])
+  expect consoles[2].outcome()
+    == Ratification { vote: Vote { ballot: 8, plan }, voters: group_of([0, 1, 2]) }
+}
+
+test "a proposer gets one plan for each ballot" {
+  var consoles = elections(3)
+  consoles[0].open_ballot()
+  relay(edit consoles, [0, 1, 0])
+  expect not consoles[1].can_propose()
+  _ = consoles[0].propose(plan_without(2, first_players(3)))
+  before = consoles[0].stances
+  _ = consoles[0].propose(plan_without(1, first_players(3)))
+  expect consoles[0].stances == before
+}
+
+test "a console that has backed a rival ignores the lower ballot's plan" {
+  var consoles = elections(3)
+  consoles[0].open_ballot()
+  relay(edit consoles, [0, 1, 0])
+  _ = consoles[0].propose(plan_without(2, first_players(3)))
+  consoles[2].open_ballot()
+  relay(edit consoles, [2, 1])
+  relay(edit consoles, [0, 1])
+  expect consoles[1].stances[1] == Stance { promised: 10 }
+}
+
+test "a rival takes over a plan that was ratified behind its back" {
+  var consoles = elections(3)
+  plan = plan_without(2, first_players(3))
+  consoles[0].open_ballot()
+  relay(edit consoles, [0, 1, 0])
+  _ = consoles[0].propose(plan)
+  relay(edit consoles, [0, 1])
+  expect consoles[1].outcome()?.vote.plan == plan
+
+  consoles[2].open_ballot()
+  relay(edit consoles, [2, 1, 2])
+  expect consoles[2].propose(plan_without(0, first_players(3))) == 8
+  expect consoles[2].stances[2].vote == Vote { ballot: 10, plan }
+}
+
+test "a late table doesn't undo a newer one" {
+  var consoles = elections(3)
+  consoles[0].open_ballot()
+  late = consoles[0].stances
+  consoles[0].open_ballot()
+  relay(edit consoles, [0, 1])
+  before = consoles[1].stances
+  consoles[1].hear(late)
+  expect consoles[1].stances == before
+}
