@@ -1,0 +1,53 @@
+// One console's record of the sessions so far, and its part in electing the next. Each session's
+// members are the electorate for its successor. Nothing here depends on time.
+import ./election { Ballot, Election, Ratification, Stances }
+import ./group { Group, Player }
+import ./plan { Plan }
+
+// The founders play session 1, and `history[n]` ended session n + 1 and began session n + 2.
+pub type Membership { pub readonly history: List<Ratification>, pub readonly election: Election }
+
+// What a console tells the others. The stances are about the session that follows the history.
+pub type Gossip { pub readonly history: List<Ratification>, pub readonly stances: Stances }
+
+pub fn Membership.new(me: Player, founders: Group) -> Membership {
+  Membership { history: [], election: Election.new(me, founders) }
+}
+
+pub fn Membership.session(self) -> Int { @history.size + 1 }
+pub fn Membership.members(self) -> Group { @election.electorate }
+pub fn Membership.is_member(self) -> Bool { @members().has(@election.me) }
+
+pub fn Membership.gossip(self) -> Gossip {
+  Gossip { history: @history, stances: @election.stances }
+}
+
+// Catches up with a console that's ahead, or joins in the vote of one that's in the same session.
+// A console that has left no longer votes, or passes votes on.
+pub fn Membership.hear(edit self, gossip: Gossip) {
+  if gossip.history.size > @history.size {
+    @history.extend(gossip.history[@history.size..])
+    @election = Election.new(@election.me, @history[@history.size - 1].vote.plan.members)
+  } else if gossip.history.size == @history.size and @is_member() {
+    @election.hear(gossip.stances)
+  }
+}
+
+pub fn Membership.open_ballot(edit self) {
+  if @is_member() { @election.open_ballot() }
+}
+
+// Returns the earlier ballot whose plan was proposed in place of `wanted`, if there was one.
+pub fn Membership.propose(edit self, wanted: Plan) -> Ballot? {
+  require wanted.previous == @members()
+
+  @election.propose(wanted)
+}
+
+// Starts the next session, if a majority is known to have voted for it.
+pub fn Membership.count_votes(edit self) -> ignorable Ratification? {
+  outcome = try @election.outcome()
+  @history.push(outcome)
+  @election = Election.new(@election.me, outcome.vote.plan.members)
+  outcome
+}
