@@ -45,14 +45,28 @@ pub fn Election.ballot(self) -> Ballot { @stances[@me].promised }
 
 // Outbids every ballot that this console knows of.
 pub fn Election.open_ballot(edit self) {
+  claim @only_moved_itself(old self) and @own().vote == (old self).own().vote
+  claim @ballot() > (old self).ballot() and proposer_of(@ballot()) == @me
+
   @stances[@me].promised = (round_of(@ballot()) + 1) * max_players + @me
 }
 
 // Takes in another console's table, which may be old or a repeat. This console joins in every vote
 // that it hasn't promised to stay out of, and backs the highest ballot.
 pub fn Election.hear(edit self, heard: Stances) {
+  claim @me == old @me and @electorate == old @electorate
+  claim may_follow(@own(), (old self).own(), heard)
+  claim every player in 0..max_players {
+    player == @me or @stances[player] == (old @stances)[player] or @stances[player] == heard[player]
+  }
+
   var mine = @stances[@me]
   for player in 0..max_players {
+    invariant may_follow(mine, (old self).own(), heard)
+    invariant every other in 0..max_players {
+      @stances[other] == (old @stances)[other] or @stances[other] == heard[other]
+    }
+
     stance = heard[player]
     if player != @me and stance.is_newer_than(@stances[player]) { @stances[player] = stance }
     if stance.vote is some(vote) and vote.ballot >= mine.promised {
@@ -76,8 +90,18 @@ pub fn Election.can_propose(self) -> Bool {
 // before. Otherwise an earlier plan may already have been ratified somewhere, so the latest one
 // takes its place, and the result is the ballot that it came from.
 pub fn Election.propose(edit self, wanted: Plan) -> Ballot? {
+  claim @only_moved_itself(old self) and @ballot() == (old self).ballot()
+  claim if (old self).can_propose() {
+    @own().vote is some(vote) and vote.ballot == @ballot() and match (old self).latest_vote() {
+      some(earlier) => vote.plan == earlier.plan
+      none => vote.plan == wanted
+    }
+  } else {
+    @own() == (old self).own()
+  }
+
   if not @can_propose() { return none }
-  earlier = @latest_vote_among(@backers())
+  earlier = @latest_vote()
   plan = if earlier is some(vote) { vote.plan } else { wanted }
   @stances[@me].vote = Vote { ballot: @ballot(), plan }
   earlier?.ballot
@@ -85,6 +109,16 @@ pub fn Election.propose(edit self, wanted: Plan) -> Ballot? {
 
 // Returns a vote that a majority is known to have cast, if there is one.
 pub fn Election.outcome(self) -> Ratification? {
+  claim if result is some(won) {
+    won.voters.is_majority_of(@electorate)
+      and any stance in @stances { stance.vote == won.vote }
+      and every player: Player {
+        if won.voters.has(player) {
+          @electorate.has(player) and @stances[player].voted_in() == won.vote.ballot
+        }
+      }
+  }
+
   for stance in @stances {
     vote = stance.vote else continue
     voters = Group.matching(
@@ -96,17 +130,47 @@ pub fn Election.outcome(self) -> Ratification? {
   none
 }
 
-fn Election.backers(self) -> Group {
+// Returns those who are known to back the highest ballot.
+pub fn Election.backers(self) -> Group {
+  claim every player: Player {
+    result.has(player) == (@stances[player].promised == @ballot())
+  }
+
   Group.matching(player => @stances[player].promised == @ballot())
 }
 
-fn Election.latest_vote_among(self, group: Group) -> Vote? {
-  var latest = Stance {}
-  for player in 0..max_players {
-    if group.has(player) and @stances[player].voted_in() > latest.voted_in() {
-      latest = @stances[player]
+// Returns the backers' vote with the highest ballot.
+pub fn Election.latest_vote(self) -> Vote? {
+  claim every player in 0..max_players {
+    if @stances[player].promised == @ballot() {
+      @stances[player].voted_in() <= (result?.ballot else 0)
     }
   }
 
+  claim result is none or any stance in @stances { stance.vote == result }
+
+  var latest = Stance {}
+  for stance in @stances {
+    if stance.promised == @ballot() and stance.voted_in() > latest.voted_in() { latest = stance }
+  }
+
   latest.vote
+}
+
+pub spec fn Election.own(self) -> Stance { @stances[@me] }
+
+// Nothing but the console's own stance has changed since `before`.
+pub spec fn Election.only_moved_itself(self, before: Election) -> Bool {
+  @me == before.me and @electorate == before.electorate and every player in 0..max_players {
+    player == @me or @stances[player] == before.stances[player]
+  }
+}
+
+// The promise hasn't been lowered, and a new vote copies one that was heard, within that promise.
+pub spec fn may_follow(next: Stance, before: Stance, heard: Stances) -> Bool {
+  next.promised >= before.promised
+    and (next.vote == before.vote
+      or (next.vote is some(vote)
+        and before.promised <= vote.ballot <= next.promised
+        and any stance in heard { stance.vote == vote }))
 }

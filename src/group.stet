@@ -50,6 +50,12 @@ pub fn Group.is_majority_of(self, whole: Group) -> Bool {
   2 * (@bits & whole.bits).count_ones() > whole.size()
 }
 
+pub proof fn majorities_overlap(a: Group, b: Group, whole: Group) {
+  require a.is_majority_of(whole), b.is_majority_of(whole)
+
+  claim any player in 0..max_players { a.has(player) and b.has(player) }
+}
+
 // Whether this group should stay in preference to `other`.
 pub fn Group.outranks(self, other: Group) -> Bool {
   claim if @size() != other.size() { result == (@size() > other.size()) }
