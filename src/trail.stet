@@ -87,6 +87,7 @@ pub spec fn Trail.describes(self, election: Election) -> Bool {
 // A majority really cast this vote.
 pub spec fn Trail.confirms(self, won: Ratification) -> Bool {
   won.voters.is_majority_of(@electorate)
+    and won.vote.ballot > 0
     and @plans.get(won.vote.ballot) == won.vote.plan
     and every player in 0..max_players {
       if won.voters.has(player) { @votes.has((player, won.vote.ballot)) }

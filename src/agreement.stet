@@ -1,0 +1,97 @@
+// The safety theorem. `run` drives the real Membership code by any schedule at all, and its claims
+// hold for every one. A console may hear any state that any console was ever in, so that covers
+// messages that are lost, late, repeated or reordered. The command doesn't call this module.
+import ./election { Ballot, Ratification, Election, Stance, Stances, Vote, may_follow }
+import ./group { Group, Player, max_players }
+import ./links { Reports }
+import ./membership { Membership }
+import ./plan { Plan }
+import ./trail { Trail, empty_trail }
+
+part proofs/agreement
+
+// These are all of the ways in which a Membership can change.
+pub type Action =
+  | hear(state: Size)  // An index among the states so far, which wraps around.
+  | open_ballot
+  | propose(Reports)
+  | count_votes
+
+// Returns every state that any console was ever in.
+pub fn run(founders: Group, schedule: [(Player, Action)]) -> List<Membership> {
+  // One session number never has two plans, on any two consoles, at any two times.
+  claim every a in result, b in result {
+    every n in 0..min(a.history.size, b.history.size) {
+      a.history[n].vote.plan == b.history[n].vote.plan
+    }
+  }
+
+  // Each session was ratified by a majority of the one before, and each of them cast that vote.
+  claim every state in result {
+    every n, won in state.history {
+      won.vote.plan.previous == roster(founders, state.history, n)
+        and won.voters.is_majority_of(won.vote.plan.previous)
+        and every voter in 0..max_players {
+          if won.voters.has(voter) { has_cast(result, voter, n, won.vote) }
+        }
+    }
+  }
+
+  // A console plays with the group that it last saw ratified.
+  claim every state in result {
+    state.members() == roster(founders, state.history, state.history.size)
+  }
+
+  var consoles = List<Membership>()
+  for player in 0..max_players {
+    invariant consoles.size == player
+      and every me, console in consoles { is_founder(console, me, founders) }
+
+    consoles.push(Membership.new(player, founders))
+  }
+
+  var states = consoles
+  spec var past = Past { founders, ratified: [], trails: [empty_trail(founders)] }
+  proof start_is_explained(past, consoles)
+  for (player, action) in schedule {
+    invariant past.founders == founders and past.explains(consoles, states)
+
+    next = after(consoles[player], action, states)
+    proof step_is_explained(past, consoles, states, player, next)
+    spec past = past.after(consoles[player], next)
+    consoles[player] = next
+    states.push(next)
+  }
+
+  proof explained_states_agree(past, consoles, states)
+  states
+}
+
+fn after(console: Membership, action: Action, states: [Membership]) -> Membership {
+  require states.size > 0
+
+  claim is_step(console, result, states)
+
+  var next = console
+  match action {
+    :hear(state) => next.hear(states[state % states.size].gossip())
+    :open_ballot => next.open_ballot()
+    :propose(reports) => if Plan.of(next.members(), reports) is some(plan) {
+      _ = next.propose(plan)
+    }
+    :count_votes => next.count_votes()
+  }
+
+  next
+}
+
+// The members after the first `n` ratifications.
+spec fn roster(founders: Group, history: [Ratification], n: Int) -> Group {
+  if 0 < n <= history.size { history[n - 1].vote.plan.members } else { founders }
+}
+
+spec fn has_cast(states: [Membership], voter: Player, n: Int, vote: Vote) -> Bool {
+  any state in states {
+    state.election.me == voter and state.history.size == n and state.election.own().vote == vote
+  }
+}
