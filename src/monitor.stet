@@ -1,0 +1,96 @@
+// Measures one console's links, and exchanges link reports with its peers. Consoles share no clock,
+// so a time is only ever compared with others from the same console.
+import ./group { Player, max_players }
+import ./links { Link, Report, Reports }
+
+// A link that has been quiet for this long is down, and a report that hasn't been renewed expires.
+pub const silence_limit = 1s
+
+pub data DatedReport { written: Duration, report: Report }
+
+// What a console broadcasts. It passes on other consoles' reports along with its own.
+pub data Probe {
+  sender: Player,
+  sent: Duration,
+  // For each peer that the sender hears: the `sent` of its last probe, plus how long that was held.
+  echoes: [Duration?; max_players],
+  reports: [DatedReport?; max_players],
+}
+
+// The newest probe from one peer.
+data Contact { arrived: Duration, sent: Duration, link: Link }
+
+// The newest report by one peer. It's kept once it has expired, so that a copy can't revive it.
+data HeldReport { arrived: Duration, dated: DatedReport }
+
+pub type Monitor {
+  me: Player,
+  contacts: [Contact?; max_players] = [none; max_players],
+  held: [HeldReport?; max_players] = [none; max_players],
+}
+
+pub fn Monitor.new(me: Player) -> Monitor { Monitor { me } }
+
+pub fn Monitor.probe(self, now: Duration) -> Probe {
+  var probe = Probe {
+    sender: @me,
+    sent: now,
+    echoes: [none; max_players],
+    reports: [none; max_players],
+  }
+
+  for peer in 0..max_players {
+    probe.echoes[peer] =
+      @live_contact(peer, now).map(contact => contact.sent + (now - contact.arrived))
+    probe.reports[peer] = @live_report(peer, now)
+  }
+
+  probe
+}
+
+pub fn Monitor.receive(edit self, probe: Probe, now: Duration) {
+  is_overtaken = @contacts[probe.sender] is some(known) and known.sent >= probe.sent
+  if not is_overtaken {
+    link: Link = if probe.echoes[@me] is some(echo) { :two_way(now - echo) } else { :one_way }
+    @contacts[probe.sender] = Contact { arrived: now, sent: probe.sent, link }
+  }
+
+  for author in 0..max_players {
+    dated = probe.reports[author] else continue
+    is_old = @held[author] is some(known) and known.dated.written >= dated.written
+    if not is_old { @held[author] = HeldReport { arrived: now, dated } }
+  }
+}
+
+// Returns the reports that haven't expired, which always include this console's own.
+pub fn Monitor.reports(self, now: Duration) -> Reports {
+  var reports = Reports { by_player: [none; max_players] }
+  for author in 0..max_players {
+    reports.by_player[author] = @live_report(author, now)?.report
+  }
+
+  reports
+}
+
+fn Monitor.live_contact(self, peer: Player, now: Duration) -> Contact? {
+  contact = try @contacts[peer]
+  if now - contact.arrived < silence_limit { contact } else { none }
+}
+
+fn Monitor.live_report(self, author: Player, now: Duration) -> DatedReport? {
+  if author == @me {
+    return DatedReport { written: now, report: @own_report(now) }
+  }
+
+  held = try @held[author]
+  if now - held.arrived < silence_limit { held.dated } else { none }
+}
+
+fn Monitor.own_report(self, now: Duration) -> Report {
+  var report: Report = [:silent; max_players]
+  for peer in 0..max_players {
+    if @live_contact(peer, now) is some(contact) { report[peer] = contact.link }
+  }
+
+  report
+}

@@ -1,0 +1,40 @@
+test "a round trip is measured without a shared clock, and leaves out the wait for the reply" {
+  var ann = Monitor.new(0), bo = Monitor.new(1)
+  bo.receive(ann.probe(0ms), 1h + 30ms)
+  expect bo.own_report(1h + 30ms)[0] == :one_way
+  ann.receive(bo.probe(1h + 100ms), 110ms)
+  expect ann.own_report(110ms)[1] == :two_way(40ms)
+
+  // The pair counts as connected once Bo's report says so too.
+  expect ann.reports(110ms).delay(0, 1) is none
+  bo.receive(ann.probe(200ms), 1h + 230ms)
+  expect bo.reports(1h + 230ms).delay(0, 1) == 40ms
+}
+
+test "a link is down after a second of silence, and the other end finds out" {
+  var ann = Monitor.new(0), bo = Monitor.new(1)
+  bo.receive(ann.probe(0ms), 0ms)
+  expect bo.own_report(999ms)[0] == :one_way
+  expect bo.own_report(1s)[0] == :silent
+  ann.receive(bo.probe(1s), 1s)
+  expect ann.own_report(1s)[1] == :one_way
+}
+
+test "a report is passed on, and a copy doesn't keep it alive" {
+  var bo = Monitor.new(1), cy = Monitor.new(2)
+  bo.receive(Monitor.new(0).probe(0ms), 0ms)
+  cy.receive(bo.probe(100ms), 100ms)
+  cy.receive(bo.probe(900ms), 900ms)
+  expect cy.reports(1099ms).has_report_from(0)
+  expect not cy.reports(1100ms).has_report_from(0)
+}
+
+test "a probe that has been overtaken changes nothing" {
+  var ann = Monitor.new(0), bo = Monitor.new(1)
+  late = bo.probe(0ms)
+  bo.receive(ann.probe(0ms), 10ms)
+  ann.receive(bo.probe(100ms), 110ms)
+  before = ann.reports(200ms)
+  ann.receive(late, 200ms)
+  expect ann.reports(200ms) == before
+}
