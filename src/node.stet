@@ -1,0 +1,143 @@
+// The rules that each console follows. They decide when to call a vote, and leave what's safe to
+// vote for to Membership. The caller supplies the clock and the network: it calls `tick` every
+// `tick_interval`, sends the result to every peer, and passes whatever arrives to `receive`.
+import ./election { Ballot, Ratification, Vote }
+import ./group { Group, Player }
+import ./membership { Gossip, Membership }
+import ./monitor { Monitor, Probe }
+import ./plan { Plan }
+
+pub const tick_interval = 100ms
+
+// The best group has to stay the same for this long before it's proposed. That rides out hiccups,
+// and gives every report about one failure time to arrive.
+const settling_time = 2s
+
+// If flapping links keep changing the best group for this long, the latest one will do.
+const max_churn = 10s
+
+// A ballot gets this long before it's outbid, and this much more for each that the console has
+// already opened, so that rivals on slow links eventually leave one of them time to win.
+const ballot_time = 2s
+
+pub data Packet { gossip: Gossip, probe: Probe }
+
+pub type Event =
+  | opened(Ballot)
+  | proposed(vote: Vote, taken_from: Ballot?)
+  | ratified(session: Int, Ratification)  // It counted the majority itself.
+  | learned(session: Int, from: Player)
+
+pub type Status =
+  | playing      // Every pair in its session connects.
+  | deciding     // Somebody has to leave.
+  | no_majority  // It hears from too few of its session to change anything.
+  | left
+
+// A spell in which somebody has to leave, and a majority is there to vote on it.
+data Trouble { best: Group, best_since: Duration, churn_since: Duration, ballots_opened: Int = 0 }
+
+fn Trouble.observe(edit self, best: Group, now: Duration) {
+  if best == @best { return }
+  if now - @best_since >= settling_time { @churn_since = now }
+  @best = best
+  @best_since = now
+}
+
+fn Trouble.is_ripe(self, now: Duration) -> Bool {
+  now - @best_since >= settling_time or now - @churn_since >= max_churn
+}
+
+// One console.
+pub type Node {
+  pub readonly membership: Membership,
+  monitor: Monitor,
+  trouble: Trouble? = none,
+  // When this session's highest ballot was first seen, or was given its plan by this console.
+  ballot_since: Duration? = none,
+}
+
+pub fn Node.new(me: Player, founders: Group) -> Node {
+  Node { membership: Membership.new(me, founders), monitor: Monitor.new(me) }
+}
+
+pub fn Node.status(self, now: Duration) -> Status {
+  if not @membership.is_member() { return :left }
+  plan = @best_plan(now)
+  reporters = Group.matching(player => plan.reports.has_report_from(player))
+  if not reporters.is_majority_of(plan.previous) { return :no_majority }
+  if plan.members == plan.previous { :playing } else { :deciding }
+}
+
+// A console that has left goes on sending, since it may be the only one to know of a ratification.
+pub fn Node.tick(edit self, now: Duration, edit events: List<Event>) -> Packet {
+  // Without a majority, the timers are reset too. Otherwise the first reports after a split has
+  // healed would be acted on at once.
+  if @status(now) is :deciding { @campaign(now, edit events) } else { @trouble = none }
+  Packet { gossip: @membership.gossip(), probe: @monitor.probe(now) }
+}
+
+pub fn Node.receive(edit self, packet: Packet, now: Duration, edit events: List<Event>) {
+  sender = packet.probe.sender
+  session = @membership.session()
+  ballot = @membership.election.ballot()
+  @membership.hear(packet.gossip)
+  if @membership.session() > session {
+    events.push(:learned(@membership.session(), sender))
+    @reset_timers()
+  } else if @membership.election.ballot() > ballot {
+    @ballot_since = now
+  }
+
+  @count_votes(edit events)
+  if @membership.members().has(sender) { @monitor.receive(packet.probe, now) }
+}
+
+// Opens a ballot at once. Its plan still has to wait until the trouble is ripe.
+pub fn Node.open_ballot(edit self, now: Duration, edit events: List<Event>) {
+  if not @membership.is_member() { return }
+  @membership.open_ballot()
+  @ballot_since = now
+  events.push(:opened(@membership.election.ballot()))
+}
+
+fn Node.campaign(edit self, now: Duration, edit events: List<Event>) {
+  plan = @best_plan(now)
+  var trouble = @trouble else Trouble { best: plan.members, best_since: now, churn_since: now }
+  trouble.observe(plan.members, now)
+  is_ballot_running =
+    @ballot_since is some(since) and now - since < ballot_time * (trouble.ballots_opened + 1)
+  if trouble.is_ripe(now) {
+    if @membership.election.can_propose() {
+      @propose(plan, now, edit events)
+    } else if not is_ballot_running {
+      @open_ballot(now, edit events)
+      trouble.ballots_opened += 1
+    }
+  }
+
+  @trouble = trouble
+}
+
+fn Node.propose(edit self, plan: Plan, now: Duration, edit events: List<Event>) {
+  taken_from = @membership.propose(plan)
+  election = @membership.election
+  vote = election.stances[election.me].vote else panic("a proposer votes for its own plan")
+  events.push(:proposed(vote, taken_from))
+  @ballot_since = now
+}
+
+fn Node.count_votes(edit self, edit events: List<Event>) {
+  won = @membership.count_votes() else return
+  events.push(:ratified(@membership.session(), won))
+  @reset_timers()
+}
+
+fn Node.reset_timers(edit self) {
+  @trouble = none
+  @ballot_since = none
+}
+
+fn Node.best_plan(self, now: Duration) -> Plan {
+  Plan.of(@membership.members(), @monitor.reports(now)) else panic("a member has its own report")
+}

@@ -1,0 +1,75 @@
+import ./helpers { first_players, group_of }
+
+// Consoles on a network with no delay, which all tick together.
+type Room { consoles: List<Node>, now: Duration = 0s, events: List<Event> = [] }
+
+fn Room.new(count: Int) -> Room {
+  Room { consoles: first_players(count).players().map(me => Node.new(me, first_players(count))) }
+}
+
+fn Room.run(edit self, time: Duration, is_up: fn(Int, Int) -> Bool) {
+  end = @now + time
+  while @now < end {
+    for from in 0..@consoles.size {
+      packet = @consoles[from].tick(@now, edit @events)
+      for to in 0..@consoles.size {
+        if to != from and is_up(from, to) { @consoles[to].receive(packet, @now, edit @events) }
+      }
+    }
+
+    @now += tick_interval
+  }
+}
+
+fn Room.statuses(self) -> List<Status> { @consoles.map(console => console.status(@now)) }
+
+test "nothing happens while every link works, or after a hiccup" {
+  var room = Room.new(3)
+  room.run(3s, (_, _) => true)
+  room.run(2s, (from, to) => from + to != 3)
+  expect room.statuses() == [:deciding, :deciding, :deciding]
+  room.run(5s, (_, _) => true)
+  expect room.events == [] and room.statuses() == [:playing, :playing, :playing]
+}
+
+test "a link that stays broken removes its newer end" {
+  var room = Room.new(3)
+  room.run(4s, (from, to) => from + to != 3)
+  expect room.statuses() == [:playing, :playing, :left]
+  expect room.consoles.all(console => console.membership.members() == group_of([0, 1]))
+}
+
+test "an even split removes nobody, even as it heals" {
+  var room = Room.new(4)
+  room.run(15s, (from, to) => from / 2 == to / 2)
+  expect room.statuses().all(status => status == :no_majority)
+  room.run(1s, (from, to) => from + to != 3)
+  room.run(3s, (_, _) => true)
+  expect room.events == [] and room.statuses().all(status => status == :playing)
+}
+
+test "a console that hears nobody doesn't disturb the vote" {
+  var room = Room.new(3)
+  room.run(5s, (_, to) => to != 0)
+  expect room.statuses() == [:no_majority, :playing, :playing]
+  expect room.consoles[0].membership.election.ballot() == 0
+}
+
+test "an early ballot proposes nothing while every link works" {
+  var room = Room.new(3)
+  room.consoles[2].open_ballot(0s, edit room.events)
+  room.run(5s, (_, _) => true)
+  expect room.events == [:opened(10)]
+}
+
+// The link between 1 and 2 stays down. Whether 1 or 2 should go depends on the flapping one.
+test "a flapping link can't put a decision off for ever" {
+  var room = Room.new(4)
+  for _ in 0..5 {
+    room.run(600ms, (from, to) => from * to != 2)
+    room.run(1900ms, (from, to) => from * to != 2 and from * to != 3)
+    expect room.now > 10s or room.events == []
+  }
+
+  expect room.consoles[0].membership.session() == 2
+}
