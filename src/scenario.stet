@@ -1,0 +1,152 @@
+// Reads a scenario: who is playing, and what happens to their links. README.md has the format.
+import time
+import ./group { Group, Player, max_players }
+import ./network { Change, Delay, Links, Percent }
+
+// Without a `run` line, the simulation goes on for this long after the last step.
+const default_run_on = 30s
+
+pub type Action = change(Change, Links) | propose(Group)
+
+// `text` is the action as it was written.
+pub data Step { time: Duration, action: Action, text: Text }
+
+pub data Scenario {
+  names: List<Text>,  // By player.
+  host: Player,
+  steps: List<Step>,  // In order of time, and then in the order written.
+  length: Duration,
+}
+
+pub fn Scenario.founders(self) -> Group { Group.matching(player => player < @names.size) }
+
+pub data Mistake { line: Int, message: Text }
+
+// A mistake whose line isn't known yet.
+data Problem { message: Text }
+
+type Draft {
+  names: List<Text> = [],
+  host: Player? = none,
+  steps: List<Step> = [],
+  length: Duration? = none,
+}
+
+pub fn parse(text: Str) -> Scenario {
+  var draft = Draft {}
+  for index, line in text.lines() {
+    words = line.cut('#').0.words().list()
+    if words.is_empty() { continue }
+    draft.add_line(words) catch e { fail Mistake { line: index + 1, message: e.message } }
+  }
+
+  if draft.names.is_empty() {
+    fail Mistake { line: 1, message: "there's no `players` line" }
+  }
+
+  steps = draft.steps.sorted_by(step => step.time)
+  length = draft.length else ((steps.last()?.time else 0s) + default_run_on)
+  Scenario { names: draft.names, host: draft.host else 0, steps, length }
+}
+
+fn Draft.add_line(edit self, words: [Str]) {
+  if words[0] == "players" { return @set_players(words[1..]) }
+  if @names.is_empty() { reject("the `players` line has to come first") }
+  match words {
+    ["host", name] => {
+      if @host is not none { reject("there's already a `host` line") }
+      @host = @player(name)
+    }
+    ["run", length] => {
+      if @length is not none { reject("there's already a `run` line") }
+      @length = parse_time(length)
+      for step in @steps { @check_in_time(step) }
+    }
+    ["host", ..] => reject("expected `host NAME`")
+    ["run", ..] => reject("expected `run TIME`")
+    ["at", when, _, ..] => @add_step(parse_time(when), words[2..])
+    ["at", ..] => reject("expected a time and an action after `at`")
+    else => @add_step(0s, words)
+  }
+}
+
+fn Draft.check_in_time(self, step: Step) {
+  if @length is some(length) and step.time > length {
+    reject("the run ends before `{step.text}` happens")
+  }
+}
+
+fn Draft.set_players(edit self, names: [Str]) {
+  if not @names.is_empty() { reject("there's already a `players` line") }
+  if not (1 <= names.size <= max_players) { reject("a session has 1 to {max_players} players") }
+  for name in names {
+    if name is "*" | "-" | ">"
+        or name.has(',')
+        or name.char_list().any(c => c.is_unsafe_to_print()) {
+      reject("`{name}` can't be a name")
+    }
+
+    if @names.has(name) { reject("two players are named {name}") }
+    @names.push(name)
+  }
+}
+
+fn Draft.add_step(edit self, when: Duration, words: [Str]) {
+  action: Action = match words {
+    ["cut", from, way, to] => :change(:cut, @links(from, way, to))
+    ["heal", from, way, to] => :change(:heal, @links(from, way, to))
+    ["delay", from, way, to, delay] => :change(:delay(parse_time(delay)), @links(from, way, to))
+    ["jitter", from, way, to, most] => :change(:jitter(parse_time(most)), @links(from, way, to))
+    ["loss", from, way, to, loss] => :change(:loss(parse_percent(loss)), @links(from, way, to))
+    ["propose", proposers] => :propose(@group(proposers))
+    ["cut" | "heal", ..] => reject("expected `{words[0]} A - B`")
+    ["delay" | "jitter", ..] => reject("expected `{words[0]} A - B TIME`")
+    ["loss", ..] => reject("expected `loss A - B PERCENT`")
+    ["propose", ..] => reject("expected `propose A` or `propose A,B`")
+    else => reject("`{words[0]}` isn't cut, heal, delay, jitter, loss or propose")
+  }
+
+  step = Step { time: when, action, text: words.join(" ") }
+  @check_in_time(step)
+  @steps.push(step)
+}
+
+fn Draft.links(self, from: Str, way: Str, to: Str) -> Links {
+  if way is not "-" | ">" {
+    reject("expected `-` or `>` between the two ends, and not `{way}`")
+  }
+
+  links = Links { from: @group(from), to: @group(to), both_ways: way == "-" }
+  if links.from == links.to and links.from.size() == 1 { reject("a link needs two players") }
+  links
+}
+
+fn Draft.group(self, word: Str) -> Group {
+  if word == "*" { return Group.matching(player => player < @names.size) }
+  players = word.split(',').map(name => @player(name))
+  Group.matching(player => players.has(player))
+}
+
+fn Draft.player(self, name: Str) -> Player {
+  @names.find_where(known => known == name) else reject("no player is named `{name}`")
+}
+
+fn parse_time(word: Str) -> Delay {
+  if time.parse_duration(word) is some(length)
+      and length >= 0s
+      and length == length.round_down(1ms) {
+    return length
+  }
+
+  reject("expected a time in whole milliseconds, such as 250ms or 1.5s, and not `{word}`")
+}
+
+fn parse_percent(word: Str) -> Percent {
+  if word.strip_suffix("%")?.to_int() is some(number) and Percent.of(number) is some(percent) {
+    return percent
+  }
+
+  reject("expected a whole percentage from 0% to 100%, and not `{word}`")
+}
+
+fn reject(take message: Text) -> never { fail Problem { message } }

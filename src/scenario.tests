@@ -1,0 +1,73 @@
+import ./helpers { group_of }
+
+test "a scenario with every kind of line" {
+  scenario = parse("""
+    # Longest-standing first.
+    players Ann Bo Cy
+    host Cy
+
+    at 2s  cut Ann,Bo > Cy  # One way.
+    at 1.5s propose *
+    at 2s heal Cy - *
+    delay Ann - Bo 80ms
+    jitter Ann > Bo 5ms
+    loss Ann > Bo 100%
+    run 1m
+    """)
+
+  ann_to_bo = Links { from: group_of([0]), to: group_of([1]), both_ways: false }
+  expect scenario.names == ["Ann", "Bo", "Cy"] and scenario.host == 2 and scenario.length == 1m
+  expect scenario.steps.map(step => step.time) == [0s, 0s, 0s, 1.5s, 2s, 2s]
+  expect scenario.steps[4].text == "cut Ann,Bo > Cy"
+  expect scenario.steps.map(step => step.action) == [
+    :change(:delay(80ms), Links { ..ann_to_bo, both_ways: true }),
+    :change(:jitter(5ms), ann_to_bo),
+    :change(:loss(100), ann_to_bo),
+    :propose(group_of([0, 1, 2])),
+    :change(:cut, Links { from: group_of([0, 1]), to: group_of([2]), both_ways: false }),
+    :change(:heal, Links { from: group_of([2]), to: group_of([0, 1, 2]), both_ways: true }),
+  ]
+}
+
+test "the first player hosts, and the run outlasts the last step, unless the scenario says" {
+  scenario = parse("players Ann Bo\nat 5s cut Ann - Bo\nat 1s propose Bo")
+  expect scenario.host == 0 and scenario.length == 35s
+}
+
+fn mistake_in(text: Str) -> Text {
+  _ = parse(text) catch e { return "{e.line}: {e.message}" }
+  "none"
+}
+
+test mistake_in {
+  ""                                   => "1: there's no `players` line"
+  "\nhost A"                           => "2: the `players` line has to come first"
+  "players"                            => "1: a session has 1 to 8 players"
+  "players A B C D E F G H I"          => "1: a session has 1 to 8 players"
+  "players A A"                        => "1: two players are named A"
+  "players A,B"                        => "1: `A,B` can't be a name"
+  "players A *"                        => "1: `*` can't be a name"
+  "players A\nplayers B"               => "2: there's already a `players` line"
+  "players A\nhost A\nhost A"          => "3: there's already a `host` line"
+  "players A\nrun 1s\nrun 2s"          => "3: there's already a `run` line"
+  "players A\nhost"                    => "2: expected `host NAME`"
+  "players A\nrun"                     => "2: expected `run TIME`"
+  "players A\nat 1s"                   => "2: expected a time and an action after `at`"
+  "players A B\ncut A B"               => "2: expected `cut A - B`"
+  "players A B\ndelay A - B"           => "2: expected `delay A - B TIME`"
+  "players A B\nloss A - B"            => "2: expected `loss A - B PERCENT`"
+  "players A B\npropose A B"           => "2: expected `propose A` or `propose A,B`"
+  "players A B\ncut A < B"             => "2: expected `-` or `>` between the two ends, and not `<`"
+  "players A B\ncut A - A"             => "2: a link needs two players"
+  "players A B\ncut A - C"             => "2: no player is named `C`"
+  "players A B\nsnip A - B"            => "2: `snip` isn't cut, heal, delay, jitter, loss or propose"
+  "players A B\nloss A - B 101%"       => "2: expected a whole percentage from 0% to 100%, and not `101%`"
+  "players A\nrun 1s\nat 2s propose A" => "3: the run ends before `propose A` happens"
+  "players A\nat 2s propose A\nrun 1s" => "3: the run ends before `propose A` happens"
+}
+
+test "a time can't be negative, lack a unit, or split a millisecond" {
+  word = each("-1s", "5", "1500us")
+  expect mistake_in("players A\nrun {word}")
+    == "2: expected a time in whole milliseconds, such as 250ms or 1.5s, and not `{word}`"
+}
