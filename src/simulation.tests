@@ -1,0 +1,175 @@
+import ./group { Group }
+import ./helpers { first_players, group_of }
+import ./plan { Plan }
+
+const names = ["A", "B", "C", "D", "E", "F", "G", "H"]
+
+fn play(lines: Str, seed: Int = 1, players: Int = 8) -> Outcome {
+  simulate(scenario.parse("players {names[..players].join(" ")}\n{lines}"), seed)
+}
+
+// Returns the longest history, after checking that every console's agrees with it.
+fn Outcome.plans(self) -> List<Plan> {
+  histories = @nodes.map(console => console.membership.history.map(won => won.vote.plan))
+  longest = histories.max_by(history => history.size) else panic("a scenario has a player")
+  for history in histories { expect history == longest[..history.size] }
+  longest
+}
+
+fn Outcome.rosters(self) -> List<Group> { @plans().map(ratified => ratified.members) }
+
+fn Outcome.events(self) -> List<Event> {
+  @timeline.filter_map(entry => if entry.what is :event(_, event) { event } else { none })
+}
+
+test "two players reach the host but not each other, and the newer one leaves" {
+  outcome = play("delay * - * 50ms\ndelay C - * 30ms\nat 1s cut G - H\nrun 6s", each(1..4))
+  expect outcome.rosters() == [first_players(7)] and outcome.plans()[0].host == 2
+  expect outcome.nodes.all(console => console.membership.session() == 2)
+}
+
+test "eight rivals at once ratify one session" {
+  outcome = play("at 1s cut G - H\nat 3900ms propose *\nrun 8s", each(1..4))
+  expect outcome.events().count(event => event is :opened(_)) >= 8
+  expect outcome.rosters() == [first_players(7)]
+}
+
+test "a ring ratifies through relays, though nobody reaches a majority directly" {
+  ring = names.map(name => "heal {name} - {names[((names.find(name) else 0) + 1) % 8]}").join("\n")
+  expect play("cut * - *\n{ring}\nrun 8s").rosters() == [group_of([0, 1])]
+}
+
+test "a majority goes on without a minority that it can't hear, however well that's connected" {
+  outcome = play(
+    "at 1s cut A,B,C - D,E,F,G,H\nat 1s cut D - E,F\nat 1s cut G - H,E\nat 1s cut F - H\nrun 7s"
+  )
+  expect outcome.rosters() == [group_of([3, 6])]
+  expect outcome.nodes[0].status(7s) == :no_majority
+}
+
+test "a session can shrink twice, to fewer than half of its founders" {
+  outcome = play("at 1s cut A,B,C - *\nat 6s cut D,E - *\nrun 11s")
+  expect outcome.rosters() == [group_of([3, 4, 5, 6, 7]), group_of([5, 6, 7])]
+}
+
+test "slow links still reach a decision" {
+  outcome = play("delay * - * 1500ms\nat 6s cut A - B\nrun 60s", players: 4)
+  expect outcome.rosters() == [group_of([0, 2, 3])]
+}
+
+test "the same seed gives the same run" {
+  lines = "loss * - * 50%\njitter * - * 300ms\ncut A - B\nrun 8s"
+  expect play(lines, 5, 4).timeline == play(lines, 5, 4).timeline
+  expect play(lines, 5, 4).timeline != play(lines, 6, 4).timeline
+}
+
+fn random_links(edit rng: random.Rng, players: Int) -> Text {
+  from = rng.below(players)
+  to = if rng.below(4) == 0 { "*" } else { names[(from + rng.between(1, players - 1)) % players] }
+  way = if rng.chance(0.7) { "-" } else { ">" }
+  if rng.chance(0.5) { "{names[from]} {way} {to}" } else { "{to} {way} {names[from]}" }
+}
+
+type Players = Int where 3 <= it <= 8
+
+test "nobody leaves over delays, jitter, light loss, early ballots or a hiccup" (
+  seed: u32,
+  players: Players,
+) {
+  var rng = random.new(seed), lines = "run 10s\nloss * - * 10%\n"
+  for _ in 0..4 {
+    lines += "delay {random_links(edit rng, players)} {rng.below(100)}ms\n"
+    lines += "jitter {random_links(edit rng, players)} {rng.below(50)}ms\n"
+    lines += "at {rng.below(8000)}ms propose {names[rng.below(players)]}\n"
+    lines += "at 3s cut {random_links(edit rng, players)}\n"
+  }
+
+  expect play("{lines}at 4500ms heal * - *", seed, players).rosters() == []
+}
+
+// Whether packets get from one player to another at the end of the scenario, worked out from its
+// steps and not from any console's report.
+fn is_open(script: Scenario, from: Player, to: Player) -> Bool {
+  var open = true
+  for step in script.steps {
+    if step.action is :change(change, links) and change is :cut | :heal {
+      forward = links.from.has(from) and links.to.has(to)
+      if forward or (links.both_ways and links.from.has(to) and links.to.has(from)) {
+        open = change == :heal
+      }
+    }
+  }
+
+  open
+}
+
+// Whether more than half of `members` can pass messages to and from each other, by any route.
+fn has_majority_in_touch(script: Scenario, members: [Player]) -> Bool {
+  var reaches = Set<(Player, Player)>()
+  for a in members {
+    for b in members {
+      if a == b or is_open(script, a, b) { reaches.add((a, b)) }
+    }
+  }
+
+  for via in members {
+    for a in members {
+      for b in members {
+        if reaches.has((a, via)) and reaches.has((via, b)) { reaches.add((a, b)) }
+      }
+    }
+  }
+
+  members.any(
+    a => 2 * members.count(b => reaches.has((a, b)) and reaches.has((b, a))) > members.size
+  )
+}
+
+test "after any storm, the last session is fully connected or has lost its majority" (
+  seed: u32,
+  players: Players,
+) {
+  var rng = random.new(seed)
+  var lines = "players {names[..players].join(" ")}\nrun 30s\n"
+  lines += "loss * - * {rng.below(70)}%\njitter * - * {rng.below(400)}ms\n"
+  for _ in 0..rng.between(1, 16) {
+    at = "at {rng.below(10_000)}ms"
+    lines += match rng.below(4) {
+      0 => "{at} propose {names[rng.below(players)]}\n"
+      1 => "{at} heal {random_links(edit rng, players)}\n"
+      else => "{at} cut {random_links(edit rng, players)}\n"
+    }
+  }
+
+  script = scenario.parse("{lines}at 10s loss * - * 0%")
+  members = (simulate(script, seed).rosters().last() else script.founders()).players()
+  expect members.all(a => members.all(b => a == b or is_open(script, a, b)))
+    or not has_majority_in_touch(script, members)
+}
+
+test "one failure leaves exactly the best group that the real links allow" (
+  seed: u32,
+  players: Players,
+) {
+  var rng = random.new(seed)
+  var lines = "players {names[..players].join(" ")}\nrun 9s\n"
+  for _ in 0..rng.between(1, 5) { lines += "at 1s cut {random_links(edit rng, players)}\n" }
+  script = scenario.parse(lines)
+  everyone = script.founders().players()
+  var groups: List<List<Player>> = [[]]
+  for player in everyone {
+    for known in copy groups {
+      if known.all(peer => is_open(script, peer, player) and is_open(script, player, peer)) {
+        groups.push(known + [player])
+      }
+    }
+  }
+
+  best = groups.sorted_by(members => (-members.size, members))[0]
+  rosters = simulate(script, seed).rosters().map(roster => roster.players())
+  if has_majority_in_touch(script, everyone) {
+    expect rosters == [best]
+  } else {
+    expect rosters == []
+  }
+}
