@@ -23,6 +23,10 @@ pub fn Group.matching(is_in: pure fn(Player) -> Bool) -> Group {
 
   var bits: u8 = 0
   for player in 0..max_players {
+    invariant every other: Player {
+      Group { bits }.has(other) == (other < player and is_in(other))
+    }
+
     if is_in(player) { bits |= bit(player) }
   }
 
@@ -70,6 +74,13 @@ pub fn Group.outranks(self, other: Group) -> Bool {
   }
 
   if @size() != other.size() { @size() > other.size() } else { @bits > other.bits }
+}
+
+pub spec fn Group.plus(self, player: Player) -> Group {
+  claim every other: Player { result.has(other) == (other == player or @has(other)) }
+  claim @has(player) or result.outranks(self)
+
+  Group { bits: @bits | bit(player) }
 }
 
 fn bit(player: Player) -> u8 { u8(0x80) >> player }

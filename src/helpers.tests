@@ -49,3 +49,7 @@ pub fn plan_without(leaver: Player, previous: Group) -> Plan {
   reports.by_player[leaver] = none
   Plan.of(previous, reports) else panic("somebody else has reported")
 }
+
+pub fn plan_for(count: Int, reports: Reports) -> Plan {
+  Plan.of(first_players(count), reports) else panic("somebody has reported")
+}

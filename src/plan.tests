@@ -1,8 +1,4 @@
-import ./helpers { first_players, group_of, random_reports, reports_without, set_link }
-
-fn plan_for(count: Int, reports: Reports) -> Plan {
-  Plan.of(first_players(count), reports) else panic("somebody has reported")
-}
+import ./helpers { first_players, group_of, plan_for, random_reports, reports_without, set_link }
 
 test "a tie for host goes to the longest-standing member" {
   plan = plan_for(4, reports_without([(0, 2), (0, 3)]))

@@ -1,0 +1,64 @@
+// Works out why a player has to leave, from nothing but the reports in the ratified plan.
+import ./choice { best_group, is_supported }
+import ./group { Group, Player, max_players }
+import ./links { Reports }
+import ./plan { Plan }
+
+pub type Reason =
+  | no_report
+  // `blockers` stay and don't connect with the player. `alternative` is the best group that has it.
+  | broken_links(blockers: Group, alternative: Group)
+
+pub fn reason_for(leaver: Player, plan: Plan) -> Reason {
+  require plan.previous.has(leaver), not plan.members.has(leaver)
+
+  claim (result is :no_report) == (plan.reports.by_player[leaver] is none)
+  claim if result is :broken_links(blockers, _) {
+    any player in 0..max_players { blockers.has(player) } and every player in 0..max_players {
+      blockers.has(player)
+        == (plan.members.has(player) and plan.reports.delay(leaver, player) is none)
+    }
+  }
+
+  claim if result is :broken_links(_, alternative) {
+    alternative.has(leaver)
+      and is_supported(alternative, plan.previous, plan.reports)
+      and every other: Group {
+        if other.has(leaver) and is_supported(other, plan.previous, plan.reports) {
+          not other.outranks(alternative)
+        }
+      }
+  }
+
+  reports = plan.reports
+  if not reports.has_report_from(leaver) { return :no_report }
+  reachable = Group.matching(
+    player => plan.previous.has(player) and reports.delay(leaver, player) is not none
+  )
+  blockers = Group.matching(player => plan.members.has(player) and not reachable.has(player))
+  alternative = best_group(reachable, reports)
+  proof best_group_has_no_room(plan.members, leaver, plan.previous, reports)
+  proof best_group_has_no_room(alternative, leaver, reachable, reports)
+  :broken_links(blockers, alternative)
+}
+
+// Whether either end reports that `speaker`'s packets don't reach `listener`.
+pub fn is_unheard(speaker: Player, listener: Player, reports: Reports) -> Bool {
+  (reports.by_player[listener] is some(heard) and heard[speaker] is :silent)
+    or (reports.by_player[speaker] is some(spoken) and spoken[listener] is :one_way)
+}
+
+// A player who connects with all of the best group is in it, or else adding it would be better.
+proof fn best_group_has_no_room(best: Group, player: Player, pool: Group, reports: Reports) {
+  require is_supported(best, pool, reports), pool.has(player), reports.has_report_from(player)
+  require every other: Group {
+    if is_supported(other, pool, reports) { not other.outranks(best) }
+  }
+
+  claim best.has(player)
+    or any member in 0..max_players { best.has(member) and reports.delay(player, member) is none }
+
+  spec larger = best.plus(player)
+  prove is_supported(larger, pool, reports)
+    or any member in 0..max_players { best.has(member) and reports.delay(player, member) is none }
+}
