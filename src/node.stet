@@ -22,9 +22,10 @@ const ballot_time = 2s
 
 pub data Packet { gossip: Gossip, probe: Probe }
 
+// `session` is the one that's being elected.
 pub type Event =
-  | opened(Ballot)
-  | proposed(vote: Vote, taken_from: Ballot?)
+  | opened(session: Int, Ballot)
+  | proposed(session: Int, Vote, taken_from: Ballot?)
   | ratified(session: Int, Ratification)  // It counted the majority itself.
   | learned(session: Int, from: Player)
 
@@ -98,7 +99,7 @@ pub fn Node.open_ballot(edit self, now: Duration, edit events: List<Event>) {
   if not @membership.is_member() { return }
   @membership.open_ballot()
   @ballot_since = now
-  events.push(:opened(@membership.election.ballot()))
+  events.push(:opened(@membership.session() + 1, @membership.election.ballot()))
 }
 
 fn Node.campaign(edit self, now: Duration, edit events: List<Event>) {
@@ -123,7 +124,7 @@ fn Node.propose(edit self, plan: Plan, now: Duration, edit events: List<Event>) 
   taken_from = @membership.propose(plan)
   election = @membership.election
   vote = election.stances[election.me].vote else panic("a proposer votes for its own plan")
-  events.push(:proposed(vote, taken_from))
+  events.push(:proposed(@membership.session() + 1, vote, taken_from))
   @ballot_since = now
 }
 

@@ -59,7 +59,7 @@ test "an early ballot proposes nothing while every link works" {
   var room = Room.new(3)
   room.consoles[2].open_ballot(0s, edit room.events)
   room.run(5s, (_, _) => true)
-  expect room.events == [:opened(10)]
+  expect room.events == [:opened(2, 10)]
 }
 
 // The link between 1 and 2 stays down. Whether 1 or 2 should go depends on the flapping one.

@@ -30,7 +30,7 @@ test "two players reach the host but not each other, and the newer one leaves" {
 
 test "eight rivals at once ratify one session" {
   outcome = play("at 1s cut G - H\nat 3900ms propose *\nrun 8s", each(1..4))
-  expect outcome.events().count(event => event is :opened(_)) >= 8
+  expect outcome.events().count(event => event is :opened(_, _)) >= 8
   expect outcome.rosters() == [first_players(7)]
 }
 

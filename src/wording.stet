@@ -1,0 +1,83 @@
+// Puts a ratified plan into words: who stays, why the host was picked, and why each player leaves.
+import ./departure { is_unheard, reason_for }
+import ./group { Group, Player }
+import ./plan { Plan, worst_delay }
+
+// The players' names.
+pub data Cast { names: [Text] }
+
+pub fn Cast.name(self, player: Player) -> Str { @names[player] }
+
+// Returns "Ann", "Ann and Bo" or "Ann, Bo and Cy".
+pub fn Cast.list(self, players: [Player], conjunction: Str = "and") -> Text {
+  names = players.map(player => @name(player))
+  if names.size <= 1 { return names.join("") }
+  "{names[..names.size - 1].join(", ")} {conjunction} {names[names.size - 1]}"
+}
+
+pub fn Cast.explain(self, plan: Plan) -> List<Text> {
+  var lines: List<Text> = ["Staying: {@list(plan.members.players())}.", @explain_host(plan)]
+  for leaver in plan.leavers() { lines.append(@explain_departure(leaver, plan)) }
+  lines
+}
+
+fn Cast.explain_host(self, plan: Plan) -> Text {
+  others = plan.members.players().filter(member => member != plan.host)
+  runner_up = others.min_by(member => worst_delay(member, plan.members, plan.reports))
+    else return "Host: {@name(plan.host)}, who is alone."
+
+  best = worst_delay(plan.host, plan.members, plan.reports)
+  next_best = worst_delay(runner_up, plan.members, plan.reports)
+  comparison = if next_best == best {
+    "is the same, but {@name(plan.host)} joined first"
+  } else {
+    "is {next_best}"
+  }
+
+  "Host: {@name(plan.host)}, whose worst round trip is {best}. {@name(runner_up)}'s {comparison}."
+}
+
+fn Cast.explain_departure(self, leaver: Player, plan: Plan) -> List<Text> {
+  name = @name(leaver)
+  match reason_for(leaver, plan) {
+    :no_report => ["{name} leaves: the proposer had no recent link report from {name}."]
+    :broken_links(blockers, alternative) => [
+      "{name} leaves: {@describe_links(leaver, blockers, plan)}.",
+      "  {@compare(leaver, alternative, plan.members)}",
+    ]
+  }
+}
+
+fn Cast.describe_links(self, leaver: Player, blockers: Group, plan: Plan) -> Text {
+  var both = List<Player>(), inbound = List<Player>(), outbound = List<Player>()
+  for peer in blockers.players() {
+    match (is_unheard(peer, leaver, plan.reports), is_unheard(leaver, peer, plan.reports)) {
+      (true, true) => both.push(peer)
+      (true, false) => inbound.push(peer)
+      (false, true) => outbound.push(peer)
+      (false, false) => panic("a blocker's link is broken in some direction")
+    }
+  }
+
+  var faults = List<Text>()
+  for (fault, peers) in [
+    ("has no link with", both),
+    ("can't hear", inbound),
+    ("isn't heard by", outbound),
+  ] {
+    if not peers.is_empty() { faults.push("{@name(leaver)} {fault} {@list(peers, "or")}") }
+  }
+
+  faults.join("; ")
+}
+
+fn Cast.compare(self, leaver: Player, alternative: Group, members: Group) -> Text {
+  if alternative.size() < members.size() {
+    return "The largest group with {@name(leaver)} has {alternative.size()}, and this one has {members.size()}."
+  }
+
+  senior = members.players().first_where(member => not alternative.has(member))
+    else panic("two groups of one size that differ each have a player of their own")
+
+  "A group with {@name(leaver)} is just as large, but the tie goes to {@name(senior)}, who joined earlier."
+}
