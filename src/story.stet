@@ -1,0 +1,118 @@
+// Tells what happened in a simulation, and where each console ended up.
+import ./election { Ballot, Ratification, proposer_of, round_of }
+import ./group { Player }
+import ./node { Event, Node }
+import ./plan { Plan }
+import ./scenario { Scenario }
+import ./simulation { Outcome }
+import ./wording { Cast }
+
+const time_width = 8
+
+type Story {
+  cast: Cast,
+  plans: List<Plan> = [],     // Those that have been ratified so far.
+  told: Set<Player> = Set(),  // Those who know that they've been removed.
+  text: Text = "",
+}
+
+pub fn tell(scenario: Scenario, outcome: Outcome) -> Text {
+  cast = Cast { names: scenario.names }
+  var story = Story { cast }
+  story.add(
+    0s,
+    "Session 1: {cast.list(scenario.founders().players())}. Host: {cast.name(scenario.host)}.",
+  )
+  for entry in outcome.timeline {
+    match entry.what {
+      :step(text) => story.add(entry.time, "* {text}")
+      :event(player, event) => story.add_event(entry.time, player, event)
+    }
+  }
+
+  story.add(scenario.length, "The run ends.")
+  for ending, players in scenario.founders()
+      .players()
+      .group_by(player => story.ending(outcome.nodes[player], scenario)) {
+    story.add_detail("{cast.list(players)}: {ending}.")
+  }
+
+  story.text
+}
+
+fn Story.add(edit self, time: Duration, line: Str) {
+  stamp = "{time.ms() / 1000}.{(time.ms() % 1000).zero_pad(3)}s"
+  @text.add("{stamp.pad_start(time_width)}  {line}\n")
+}
+
+fn Story.add_detail(edit self, line: Str) { @text.add("{" ".repeat(time_width)}    {line}\n") }
+
+fn Story.add_event(edit self, time: Duration, player: Player, event: Event) {
+  name = @cast.name(player)
+  match event {
+    :opened(session, ballot) =>
+      @add(time, "{name} opens ballot {@label(ballot)} for session {session}.")
+    :proposed(session, vote, taken_from) => {
+      verb = if taken_from is some(earlier) {
+        "takes over {@label(earlier)}'s plan for"
+      } else {
+        "proposes"
+      }
+
+      @add(
+        time,
+        "{name} {verb} session {session}, without {@cast.list(vote.plan.leavers(), "or")}.",
+      )
+    }
+    :ratified(session, won) => {
+      if session > @latest_session() { @add_ratification(time, player, won) }
+      @add_if_removed(time, player, session, "by counting the votes")
+    }
+    :learned(session, from) => @add_if_removed(time, player, session, "from {@cast.name(from)}")
+  }
+}
+
+fn Story.add_ratification(edit self, time: Duration, counter: Player, won: Ratification) {
+  plan = won.vote.plan
+  @plans.push(plan)
+  @add(
+    time,
+    "Session {@latest_session()} is ratified: {@cast.name(counter)} counts {won.voters.size()} of {plan.previous.size()} votes in ballot {@label(won.vote.ballot)}.",
+  )
+  @add_detail("Voted: {@cast.list(won.voters.players())}.")
+  for line in @cast.explain(plan) { @add_detail(line) }
+}
+
+fn Story.add_if_removed(edit self, time: Duration, player: Player, session: Int, how: Str) {
+  if @plan_of(session).members.has(player) or @told.has(player) { return }
+  @told.add(player)
+  @add(time, "{@cast.name(player)} finds out {how}, and leaves.")
+}
+
+fn Story.ending(self, console: Node, scenario: Scenario) -> Text {
+  session = console.membership.session()
+  host = if session == 1 { scenario.host } else { @plan_of(session).host }
+  state = match console.status(scenario.length) {
+    :left => return "left"
+    :playing => "playing in session {session}, hosted by {@cast.name(host)}"
+    :deciding => "in session {session}, with broken links and no decision yet"
+    :no_majority => "stuck in session {session}, hearing from no majority"
+  }
+
+  if session == @latest_session() { return state }
+  is_removed = not @plan_of(@latest_session()).members.has(console.membership.election.me)
+  if is_removed {
+    "{state}, and unaware of being removed"
+  } else {
+    "{state}, and unaware of session {session + 1}"
+  }
+}
+
+fn Story.latest_session(self) -> Int { @plans.size + 1 }
+
+// Session 1 has no plan.
+fn Story.plan_of(self, session: Int) -> read Plan { @plans[session - 2] }
+
+fn Story.label(self, ballot: Ballot) -> Text {
+  "{@cast.name(proposer_of(ballot))}-{round_of(ballot)}"
+}

@@ -1,0 +1,28 @@
+#!/bin/sh
+# Runs the built program, $PROGRAM, on the samples and on an hour of play by a full session.
+set -eu
+
+for scenario in "$(dirname "$0")"/../scenarios/*.txt; do
+  "$PROGRAM" "$scenario" > out
+  diff "${scenario%.txt}.out" out
+done
+
+# One player is lost every ten minutes, on links that are patchy throughout.
+"$PROGRAM" - > out <<'END'
+players A B C D E F G H
+loss * - * 20%
+jitter * - * 80ms
+at 10m cut G - H
+at 20m cut F > G
+at 30m cut F - *
+at 40m cut E > D
+at 50m cut A - B,C
+run 1h
+END
+test "$(grep -c 'is ratified' out)" = 5
+grep -q 'B, C and D: playing in session 6' out
+
+code=0
+echo 'players A A' | "$PROGRAM" - 2> err || code=$?
+test "$code" = 2
+grep -q 'line 1: two players are named A' err
