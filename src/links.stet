@@ -16,6 +16,8 @@ pub data Reports { by_player: [Report?; max_players] }
 // Returns the slower of a pair's two measurements, or none unless both report a two-way link. A
 // player who has reported has no delay to itself.
 pub fn Reports.delay(self, a: Player, b: Player) -> Duration? {
+  claim (result is not none) == (@vouches(a, b) and @vouches(b, a))
+  claim if a == b and result is some(delay) { delay == 0s }
   claim if a != b
       and @by_player[a] is some(report_a)
       and report_a[b] is :two_way(seen_by_a)
@@ -32,3 +34,7 @@ pub fn Reports.delay(self, a: Player, b: Player) -> Duration? {
 }
 
 pub fn Reports.has_report_from(self, player: Player) -> Bool { @by_player[player] is not none }
+
+spec fn Reports.vouches(self, reporter: Player, peer: Player) -> Bool {
+  @by_player[reporter] is some(report) and (reporter == peer or report[peer] is :two_way(_))
+}

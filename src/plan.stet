@@ -21,8 +21,16 @@ pub type Plan {
 // Returns none if nobody in `previous` has reported.
 pub fn Plan.of(previous: Group, reports: Reports) -> Plan? {
   claim if result is some(plan) { plan.previous == previous and plan.reports == reports }
+  claim (result is not none)
+    == any player in 0..max_players { previous.has(player) and reports.has_report_from(player) }
 
   members = best_group(previous, reports)
+  prove every player in 0..max_players {
+    if previous.has(player) and reports.has_report_from(player) {
+      is_supported(Group { bits: 0 }.plus(player), previous, reports)
+    }
+  }
+
   host = try best_host(members, reports)
   Plan { previous, reports, members, host }
 }
