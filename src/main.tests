@@ -1,5 +1,5 @@
 // These tests run the real main on a simulated machine.
-import server/scenarios { CommandResult, run_command, write_file }
+import server/scenarios { CommandResult, run_command, start_command, write_file }
 
 const quiet_story = """
     0.000s  Session 1: Ann and Bo. Host: Bo.
@@ -37,5 +37,13 @@ test "a scenario that can't be used is refused" with scenarios {
     expect run_command("-", input: "players Ann\nhost Bo")
       == refusal("line 2: no player is named `Bo`")
     expect run_command("").exit_code == 2
+  })
+}
+
+test "output that's lost has its own exit code" with scenarios {
+  scenarios.run(main, autostart: false, files: [("in", "players Ann")], () => {
+    process = start_command("in")
+    process.close_output()
+    expect process.wait_for_exit(1m) == 3
   })
 }

@@ -73,3 +73,11 @@ test "a flapping link can't put a decision off for ever" {
 
   expect room.consoles[0].membership.session() == 2
 }
+
+test "a console that has left can't be made to open a ballot" {
+  var room = Room.new(3)
+  room.run(4s, (from, to) => from + to != 3)
+  room.events.clear()
+  room.consoles[2].open_ballot(room.now, edit room.events)
+  expect room.events == []
+}

@@ -25,3 +25,8 @@ test "the ending says who hasn't heard the news" {
   expect told("players Ann Bo Cy\ncut * > Ann\nrun 5s")
     .contains("Ann: stuck in session 1, hearing from no majority, and unaware of being removed.\n")
 }
+
+test "the ending says who has stayed without knowing it" {
+  expect told(sample("takeover.txt").replace("run 15s", "run 11s"))
+    .contains("Ann: stuck in session 1, hearing from no majority, and unaware of session 2.\n")
+}
