@@ -52,7 +52,6 @@ pub fn run(founders: Group, schedule: [(Player, Action)]) -> List<Membership> {
 
   var states = consoles
   spec var past = Past { founders, ratified: [], trails: [empty_trail(founders)] }
-  proof start_is_explained(past, consoles)
   for (player, action) in schedule {
     invariant past.founders == founders and past.explains(consoles, states)
 

@@ -62,11 +62,6 @@ pub fn Election.hear(edit self, heard: Stances) {
 
   var mine = @stances[@me]
   for player in 0..max_players {
-    invariant may_follow(mine, (old self).own(), heard)
-    invariant every other in 0..max_players {
-      @stances[other] == (old @stances)[other] or @stances[other] == heard[other]
-    }
-
     stance = heard[player]
     if player != @me and stance.is_newer_than(@stances[player]) { @stances[player] = stance }
     if stance.vote is some(vote) and vote.ballot >= mine.promised {

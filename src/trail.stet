@@ -167,8 +167,6 @@ pub proof fn move_keeps_sound(trail: Trail, player: Player, next: Stance) {
   claim trail.after(player, next).is_sound()
 
   spec later = trail.after(player, next)
-  prove later.follows(trail)
-  prove later.bears_out_all(later.latest)
   prove every ballot: Ballot {
     if later.plans.get(ballot) is some(plan) { later.is_safe(ballot, plan) }
   } by {
@@ -180,10 +178,6 @@ proof fn stays_safe(trail: Trail, later: Trail, ballot: Ballot, plan: Plan) {
   require later.follows(trail), trail.is_safe(ballot, plan)
 
   claim later.is_safe(ballot, plan)
-
-  prove every lower: Ballot, group: Group {
-    if trail.skipped(group, lower) { later.skipped(group, lower) }
-  }
 
   prove every lower: Ballot {
     if trail.is_lost(lower) { later.is_lost(lower) }
@@ -212,7 +206,7 @@ pub proof fn proposing_is_allowed(trail: Trail, election: Election, vote: Vote) 
 
   claim trail.allows(election.me, Stance { promised: vote.ballot, vote })
 
-  // The backers skipped every ballot above their latest vote, and that vote was itself safe.
+  // The backers skipped every ballot above their latest vote.
   spec since = election.latest_vote()?.ballot else 0
   prove every lower: Ballot {
     if lower < vote.ballot and (lower > since or lower == 0) {
@@ -220,11 +214,10 @@ pub proof fn proposing_is_allowed(trail: Trail, election: Election, vote: Vote) 
     }
   }
 
+  // That vote was for the same plan, and was itself safe, which covers the ballots below it.
   prove if election.latest_vote() is not none {
     trail.plans.get(since) == vote.plan and trail.is_safe(since, vote.plan)
   }
-
-  prove trail.is_safe(vote.ballot, vote.plan)
 }
 
 pub proof fn outcome_is_confirmed(trail: Trail, election: Election) {

@@ -129,16 +129,6 @@ spec fn is_step(console: Membership, next: Membership, states: [Membership]) -> 
         }))
 }
 
-proof fn start_is_explained(past: Past, consoles: [Membership]) {
-  require past.ratified.size == 0,
-    past.trails.size == 1,
-    past.trails[0] == empty_trail(past.founders)
-  require consoles.size == max_players,
-    every me, console in consoles { is_founder(console, me, past.founders) }
-
-  claim past.explains(consoles, consoles)
-}
-
 proof fn step_is_explained(
   past: Past,
   consoles: [Membership],
@@ -186,31 +176,21 @@ proof fn move_is_explained(
   spec before = past.trails[n]
   prove before.describes(console.election) and before.is_sound()
   if may_follow(own, console.election.own(), sender.election.stances) {
+    // A vote that's copied from a table is already in the trail.
     trail.following_is_allowed(before, player, own, sender.election.stances)
   } else if own.vote is some(vote) {
     trail.proposing_is_allowed(before, console.election, vote)
   }
 
-  prove before.allows(player, own)
   trail.move_keeps_sound(before, player, own)
   spec later = past.after(console, next)
-  prove later.trails[n] == before.after(player, own)
-  prove later.extends(past)
-  prove every at, won in later.ratified { later.trails[at].confirms(won) }
-  prove later.is_sound()
   prove every state: Membership {
     if past.bears_out(state) { later.bears_out(state) }
   } by {
     stays_borne_out(past, later, state)
   }
 
-  prove later.bears_out(console) and later.bears_out(sender)
   prove later.trails[n].bears_out_all(next.election.stances)
-  prove later.bears_out(next)
-  prove later.is_current(player, next)
-  prove every other in 0..max_players {
-    other == player or later.is_current(other, consoles[other])
-  }
 
   prove later.invents_nothing(states + [next])
 }
@@ -243,7 +223,6 @@ proof fn advance_is_explained(
 
   spec console = consoles[player]
   spec last = next.history.size - 1
-  prove past.is_current(player, console) and past.bears_out(console)
   trail.outcome_is_confirmed(past.trails[console.history.size], console.election)
   prove last < past.trails.size
   prove every n, won in next.history { past.trails[n].confirms(won) }
@@ -255,17 +234,8 @@ proof fn advance_is_explained(
   prove later.extends(past)
   prove empty_trail(next.members()).is_sound()
   prove later.is_sound()
-  prove every state: Membership {
-    if past.bears_out(state) { later.bears_out(state) }
-  } by {
-    stays_borne_out(past, later, state)
-  }
 
-  prove later.is_current(player, next)
   prove later.bears_out(next)
-  prove every other in 0..max_players {
-    other == player or later.is_current(other, consoles[other])
-  }
 
   prove later.invents_nothing(states + [next])
 }
