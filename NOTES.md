@@ -9,6 +9,9 @@
   only asks for a majority to ratify it.
 - **Does the host change when nobody has to leave?** We say no. A new session always removes
   somebody, and nobody joins or comes back.
+- **Can a removal rest on old reports?** Yes. Once a plan has a vote, it may be finished much later,
+  even if the links have healed, since other consoles can't rule out that it was ratified. We put
+  rule 1 first. The output shows when the plan was first proposed.
 
 ## Rules that must always hold
 1. One session number never has two different rosters or hosts, on any console.
@@ -19,3 +22,16 @@
 6. Nobody is removed from a session whose links have all kept working. When links stay broken and
    a majority can still pass messages around, the session moves on.
 7. Everyone who is removed gets a reason, which is true of the agreed reports.
+
+## Other rules
+- Without a majority, as in an even split or a broken pair, nobody is removed and the session waits.
+- A player whose report hasn't been renewed for 1s, by any route, can't be in the new group.
+- A link counts as down until its first round trip is reported, so one that takes seconds to answer
+  can cost a player their place at the start.
+- On quick links, a single outage of up to 2s removes nobody.
+- If flapping links keep changing the best group for 10s, the latest one is proposed.
+- A ballot gets 2s before a console outbids it, and 2s more for each that the console has opened.
+- `propose` opens a ballot, but its plan still waits until somebody has had to leave for 2s.
+- A player who is about to be removed votes, and may be the proposer. One who has left only passes
+  on the ratified sessions.
+- `heal` only undoes `cut`. No step affects the packets that are already on their way.
