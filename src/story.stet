@@ -75,10 +75,8 @@ fn Story.add_event(edit self, time: Duration, player: Player, event: Event) {
 fn Story.add_ratification(edit self, time: Duration, counter: Player, won: Ratification) {
   plan = won.vote.plan
   @plans.push(plan)
-  @add(
-    time,
-    "Session {@latest_session()} is ratified: {@cast.name(counter)} counts {won.voters.size()} of {plan.previous.size()} votes in ballot {@label(won.vote.ballot)}.",
-  )
+  votes = "{won.voters.size()} of {plan.previous.size()} votes in ballot {@label(won.vote.ballot)}"
+  @add(time, "Session {@latest_session()} is ratified: {@cast.name(counter)} counts {votes}.")
   @add_detail("Voted: {@cast.list(won.voters.players())}.")
   for line in @cast.explain(plan) { @add_detail(line) }
 }

@@ -72,12 +72,14 @@ fn Cast.describe_links(self, leaver: Player, blockers: Group, plan: Plan) -> Tex
 }
 
 fn Cast.compare(self, leaver: Player, alternative: Group, members: Group) -> Text {
-  if alternative.size() < members.size() {
-    return "The largest group with {@name(leaver)} has {alternative.size()}, and this one has {members.size()}."
+  name = @name(leaver)
+  size = alternative.size()
+  if size < members.size() {
+    return "The largest group with {name} has {size}, and this one has {members.size()}."
   }
 
   senior = members.players().first_where(member => not alternative.has(member))
     else panic("two groups of one size that differ each have a player of their own")
 
-  "A group with {@name(leaver)} is just as large, but the tie goes to {@name(senior)}, who joined earlier."
+  "A group with {name} is just as large, but the tie goes to {@name(senior)}, who joined earlier."
 }
