@@ -1,6 +1,10 @@
 # Notes
 
 ## Open questions about the spec
+- **When does a slow link stop working?** Until a packet arrives, no console can tell a slow link
+  from a cut one, so the two halves of rule 6 need an edge between them. We put it at about 3s each
+  way, which is what a cut link gets. A link whose packets arrive within 2.8s is working, and one
+  that takes 3.5s is treated as cut. In between, it depends on when the consoles tick.
 - **How do two equally large groups compare?** We take "favoring longer-standing players" to mean
   that the group with the longest-standing player who is in only one of them wins.
 - **What is a delay?** Consoles share no clock, so we use the round trip, and the slower of a
@@ -26,10 +30,11 @@
 ## Other rules
 - Without a majority, as in an even split or a broken pair, nobody is removed and the session waits.
 - A player whose report hasn't been renewed for 1s, by any route, can't be in the new group.
-- A link counts as down until its first round trip is reported, so one that takes seconds to answer
-  can cost a player their place at the start.
+- No plan is proposed while two members who don't connect have come a step closer in the last 3s.
+  The steps are an end's first report, its hearing the peer, and its learning that it's heard.
 - On quick links, a single outage of up to 2s removes nobody.
-- If flapping links keep changing the best group for 10s, the latest one is proposed.
+- If flapping links put off a plan for 10s, in that way or by changing the best group, the latest
+  one is proposed.
 - A ballot gets 2s before a console outbids it, and 2s more for each that the console has opened.
 - `propose` opens a ballot, but its plan still waits until somebody has had to leave for 2s.
 - A player who is about to be removed votes, and may be the proposer. One who has left only passes

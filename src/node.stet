@@ -4,8 +4,9 @@
 import ./election { Ballot, Ratification, Vote }
 import ./group { Group, Player }
 import ./membership { Gossip, Membership }
-import ./monitor { Monitor, Probe }
+import ./monitor { Monitor, Probe, silence_limit }
 import ./plan { Plan }
+import ./progress { Progress }
 
 pub const tick_interval = 100ms
 
@@ -13,7 +14,10 @@ pub const tick_interval = 100ms
 // and gives every report about one failure time to arrive.
 const settling_time = 2s
 
-// If flapping links keep changing the best group for this long, the latest one will do.
+// A link that's coming up gets as long for each step as one that has gone quiet gets to come back.
+const step_time = silence_limit + settling_time
+
+// If flapping links keep the trouble from settling for this long, the latest best group will do.
 const max_churn = 10s
 
 // A ballot gets this long before it's outbid, and this much more for each that the console has
@@ -36,23 +40,31 @@ pub type Status =
   | left
 
 // A spell in which somebody has to leave, and a majority is there to vote on it.
-data Trouble { best: Group, best_since: Duration, churn_since: Duration, ballots_opened: Int = 0 }
-
-fn Trouble.observe(edit self, best: Group, now: Duration) {
-  if best == @best { return }
-  if now - @best_since >= settling_time { @churn_since = now }
-  @best = best
-  @best_since = now
+data Trouble {
+  best: Group,
+  best_since: Duration,
+  churn_since: Duration,  // When it began, or was last found to be settled.
+  is_settled: Bool = false,
+  ballots_opened: Int = 0,
 }
 
-fn Trouble.is_ripe(self, now: Duration) -> Bool {
-  now - @best_since >= settling_time or now - @churn_since >= max_churn
+fn Trouble.observe(edit self, best: Group, is_link_coming_up: Bool, now: Duration) {
+  if best != @best {
+    @best = best
+    @best_since = now
+  }
+
+  @is_settled = now - @best_since >= settling_time and not is_link_coming_up
+  if @is_settled { @churn_since = now }
 }
+
+fn Trouble.is_ripe(self, now: Duration) -> Bool { @is_settled or now - @churn_since >= max_churn }
 
 // One console.
 pub type Node {
   pub readonly membership: Membership,
   monitor: Monitor,
+  progress: Progress = Progress.new(),
   trouble: Trouble? = none,
   // When this session's highest ballot was first seen, or was given its plan by this console.
   ballot_since: Duration? = none,
@@ -72,6 +84,8 @@ pub fn Node.status(self, now: Duration) -> Status {
 
 // A console that has left goes on sending, since it may be the only one to know of a ratification.
 pub fn Node.tick(edit self, now: Duration, edit events: List<Event>) -> Packet {
+  @progress.observe(@monitor.reports(now), now)
+
   // Without a majority, the timers are reset too. Otherwise the first reports after a split has
   // healed would be acted on at once.
   if @status(now) is :deciding { @campaign(now, edit events) } else { @trouble = none }
@@ -105,7 +119,8 @@ pub fn Node.open_ballot(edit self, now: Duration, edit events: List<Event>) {
 fn Node.campaign(edit self, now: Duration, edit events: List<Event>) {
   plan = @best_plan(now)
   var trouble = @trouble else Trouble { best: plan.members, best_since: now, churn_since: now }
-  trouble.observe(plan.members, now)
+  is_link_coming_up = @progress.has_advanced(plan.previous, plan.reports, now - step_time)
+  trouble.observe(plan.members, is_link_coming_up, now)
   is_ballot_running =
     @ballot_since is some(since) and now - since < ballot_time * (trouble.ballots_opened + 1)
   if trouble.is_ripe(now) {

@@ -74,6 +74,19 @@ test "a flapping link can't put a decision off for ever" {
   expect room.consoles[0].membership.session() == 2
 }
 
+// One of these rhythms changes the best group on the very tick at which it would have settled.
+test "nor can one that flaps in step with the timers" {
+  (down, up) = (each(27..=31) * tick_interval, each(10..=12) * tick_interval)
+  var room = Room.new(4)
+  room.run(3s, (_, _) => true)
+  for _ in 0..4 {
+    room.run(down, (from, to) => from * to != 2 and (from, to) != (1, 3))
+    room.run(up, (from, to) => from * to != 2)
+  }
+
+  expect room.consoles[0].membership.session() > 1
+}
+
 test "a console that has left can't be made to open a ballot" {
   var room = Room.new(3)
   room.run(4s, (from, to) => from + to != 3)

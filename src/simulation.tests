@@ -57,6 +57,20 @@ test "slow links still reach a decision" {
   expect outcome.rosters() == [group_of([0, 2, 3])]
 }
 
+test "a link that's slow from the start removes nobody, up to 2.8s each way" {
+  delay = each(700ms, 1200ms, 2800ms)
+  links = each("A - B", "A > B", "D - *", "D > *", "* > D", "* - *")
+  expect play("delay {links} {delay}\npropose C\nrun 15s", each(1..3), 4).rosters() == []
+}
+
+// Until a packet arrives, the consoles have nothing to tell the two apart by.
+test "a link that takes 3.5s is treated exactly like one that's cut" {
+  (start, seed) = (each(0s, 5s), each(1..4))
+  slow = play("at {start} delay A - B 3.5s\nrun 15s", seed, 3)
+  expect slow.rosters() == [group_of([0, 2])]
+  expect slow.plans() == play("at {start} cut A - B\nrun 15s", seed, 3).plans()
+}
+
 test "the same seed gives the same run" {
   lines = "loss * - * 50%\njitter * - * 300ms\ncut A - B\nrun 8s"
   expect play(lines, 5, 4).timeline == play(lines, 5, 4).timeline
