@@ -32,6 +32,7 @@
 - A player whose report hasn't been renewed for 1s, by any route, can't be in the new group.
 - No plan is proposed while two members who don't connect have come a step closer in the last 3s.
   The steps are an end's first report, its hearing the peer, and its learning that it's heard.
+- Any packet ends a link's silence, even one that a newer packet has overtaken.
 - On quick links, a single outage of up to 2s removes nobody.
 - If flapping links put off a plan for 10s, in that way or by changing the best group, the latest
   one is proposed.

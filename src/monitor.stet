@@ -17,8 +17,8 @@ pub data Probe {
   reports: [DatedReport?; max_players],
 }
 
-// The newest probe from one peer.
-data Contact { arrived: Duration, sent: Duration, link: Link }
+// The newest probe from one peer. `last_heard` also counts older probes that arrived after it.
+data Contact { arrived: Duration, sent: Duration, link: Link, last_heard: Duration }
 
 // The newest report by one peer. It's kept once it has expired, so that a copy can't revive it.
 data HeldReport { arrived: Duration, dated: DatedReport }
@@ -49,10 +49,12 @@ pub fn Monitor.probe(self, now: Duration) -> Probe {
 }
 
 pub fn Monitor.receive(edit self, probe: Probe, now: Duration) {
-  is_overtaken = @contacts[probe.sender] is some(known) and known.sent >= probe.sent
-  if not is_overtaken {
+  if edit @contacts[probe.sender] is some(known) and known.sent >= probe.sent {
+    // An overtaken probe is out of date, but it shows that the link hasn't gone quiet.
+    known.last_heard = now
+  } else {
     link: Link = if probe.echoes[@me] is some(echo) { :two_way(now - echo) } else { :one_way }
-    @contacts[probe.sender] = Contact { arrived: now, sent: probe.sent, link }
+    @contacts[probe.sender] = Contact { arrived: now, sent: probe.sent, link, last_heard: now }
   }
 
   for author in 0..max_players {
@@ -74,7 +76,7 @@ pub fn Monitor.reports(self, now: Duration) -> Reports {
 
 fn Monitor.live_contact(self, peer: Player, now: Duration) -> Contact? {
   contact = try @contacts[peer]
-  if now - contact.arrived < silence_limit { contact } else { none }
+  if now - contact.last_heard < silence_limit { contact } else { none }
 }
 
 fn Monitor.live_report(self, author: Player, now: Duration) -> DatedReport? {

@@ -38,3 +38,13 @@ test "a probe that has been overtaken changes nothing" {
   ann.receive(late, 200ms)
   expect ann.reports(200ms) == before
 }
+
+test "but it does keep the link up, and the round trip stays right" {
+  var ann = Monitor.new(0), bo = Monitor.new(1)
+  late = bo.probe(0ms)
+  ann.receive(bo.probe(100ms), 110ms)
+  ann.receive(late, 900ms)
+  expect ann.own_report(1899ms)[1] == :one_way and ann.own_report(1900ms)[1] == :silent
+  bo.receive(ann.probe(1500ms), 1510ms)
+  expect bo.own_report(1510ms)[0] == :two_way(20ms)
+}

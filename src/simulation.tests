@@ -101,6 +101,27 @@ test "nobody leaves over delays, jitter, light loss, early ballots or a hiccup" 
   expect play("{lines}at 4500ms heal * - *", seed, players).rosters() == []
 }
 
+// Gives each direction of each link its own delay and jitter, which add up to at most `slowest_ms`.
+fn uneven_links(edit rng: random.Rng, players: Int, slowest_ms: Int) -> Text {
+  var lines = ""
+  for from in names[..players] {
+    for to in names[..players] {
+      if from == to { continue }
+      most = [20, slowest_ms, rng.between(0, slowest_ms)][rng.below(3)]
+      jitter = if rng.chance(0.3) { rng.between(0, most) } else { 0 }
+      lines += "delay {from} > {to} {most - jitter}ms\njitter {from} > {to} {jitter}ms\n"
+    }
+  }
+
+  lines
+}
+
+test "nobody leaves while every packet arrives within 2.8s" (seed: u32, players: Players) {
+  var rng = random.new(seed)
+  lines = uneven_links(edit rng, players, 2800)
+  expect play("{lines}propose A\nrun 20s", seed, players).rosters() == []
+}
+
 // Whether packets get from one player to another at the end of the scenario, worked out from its
 // steps and not from any console's report.
 fn is_open(script: Scenario, from: Player, to: Player) -> Bool {

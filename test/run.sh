@@ -22,6 +22,14 @@ END
 test "$(grep -c 'is ratified' out)" = 5
 grep -q 'B, C and D: playing in session 6' out
 
+# Every packet arrives, though most are overtaken on the way.
+"$PROGRAM" - > out <<'END'
+players A B C D E F G H
+jitter * - * 2780ms
+run 20m
+END
+grep -q 'A, B, C, D, E, F, G and H: playing in session 1' out
+
 code=0
 echo 'players A A' | "$PROGRAM" - 2> err || code=$?
 test "$code" = 2
