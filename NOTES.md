@@ -3,8 +3,9 @@
 ## Open questions about the spec
 - **When does a slow link stop working?** Until a packet arrives, no console can tell a slow link
   from a cut one, so the two halves of rule 6 need an edge between them. We put it at about 3s each
-  way, which is what a cut link gets. A link whose packets arrive within 2.8s is working, and one
-  that takes 3.5s is treated as cut. In between, it depends on when the consoles tick.
+  way, which is what a cut link gets. A link is working if it has a steady delay of up to 2.8s, or
+  if its delay varies and every packet arrives within 1.3s. One that takes 3.5s is treated as cut.
+  In between, it depends on the consoles' timing and the other links.
 - **How do two equally large groups compare?** We take "favoring longer-standing players" to mean
   that the group with the longest-standing player who is in only one of them wins.
 - **What is a delay?** Consoles share no clock, so we use the round trip, and the slower of a
@@ -30,8 +31,8 @@
 ## Other rules
 - Without a majority, as in an even split or a broken pair, nobody is removed and the session waits.
 - A player whose report hasn't been renewed for 1s, by any route, can't be in the new group.
-- No plan is proposed while two members who don't connect have come a step closer in the last 3s.
-  The steps are an end's first report, its hearing the peer, and its learning that it's heard.
+- No plan is proposed while two members who don't connect came apart in the last 2s, or a step closer
+  in the last 3s. The steps are an end's first report, hearing the peer, and learning that it's heard.
 - Any packet ends a link's silence, even one that a newer packet has overtaken.
 - On quick links, a single outage of up to 2s removes nobody.
 - If flapping links put off a plan for 10s, in that way or by changing the best group, the latest

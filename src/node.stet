@@ -4,18 +4,11 @@
 import ./election { Ballot, Ratification, Vote }
 import ./group { Group, Player }
 import ./membership { Gossip, Membership }
-import ./monitor { Monitor, Probe, silence_limit }
+import ./monitor { Monitor, Probe }
 import ./plan { Plan }
-import ./progress { Progress }
+import ./progress { Progress, settling_time }
 
 pub const tick_interval = 100ms
-
-// The best group has to stay the same for this long before it's proposed. That rides out hiccups,
-// and gives every report about one failure time to arrive.
-const settling_time = 2s
-
-// A link that's coming up gets as long for each step as one that has gone quiet gets to come back.
-const step_time = silence_limit + settling_time
 
 // If flapping links keep the trouble from settling for this long, the latest best group will do.
 const max_churn = 10s
@@ -48,13 +41,14 @@ data Trouble {
   ballots_opened: Int = 0,
 }
 
-fn Trouble.observe(edit self, best: Group, is_link_coming_up: Bool, now: Duration) {
+// It's settled once the best group has stayed the same for a while, and no link is in doubt.
+fn Trouble.observe(edit self, best: Group, is_link_in_doubt: Bool, now: Duration) {
   if best != @best {
     @best = best
     @best_since = now
   }
 
-  @is_settled = now - @best_since >= settling_time and not is_link_coming_up
+  @is_settled = now - @best_since >= settling_time and not is_link_in_doubt
   if @is_settled { @churn_since = now }
 }
 
@@ -119,8 +113,7 @@ pub fn Node.open_ballot(edit self, now: Duration, edit events: List<Event>) {
 fn Node.campaign(edit self, now: Duration, edit events: List<Event>) {
   plan = @best_plan(now)
   var trouble = @trouble else Trouble { best: plan.members, best_since: now, churn_since: now }
-  is_link_coming_up = @progress.has_advanced(plan.previous, plan.reports, now - step_time)
-  trouble.observe(plan.members, is_link_coming_up, now)
+  trouble.observe(plan.members, @progress.is_in_doubt(plan.previous, now), now)
   is_ballot_running =
     @ballot_since is some(since) and now - since < ballot_time * (trouble.ballots_opened + 1)
   if trouble.is_ripe(now) {

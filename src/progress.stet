@@ -1,42 +1,56 @@
-// Notices links that are still coming up. A pair takes three trips to connect: one to hear each
-// other, one to learn of that, and one to report it. On a slow link, those add up to longer than a
-// dead link is given, so each step forward has to earn the pair more time.
-import ./group { Group, max_players }
+// Tells a link that's broken from one that may yet connect, by how its reports have been changing.
+import ./group { Group, Player, max_players }
 import ./links { Link, Reports }
+import ./monitor { silence_limit }
 
-// How far one end of a link has come, and when it last took a step forward.
+// A change has to last this long before it's acted on. That rides out hiccups, and gives every
+// report about one failure time to arrive.
+pub const settling_time = 2s
+
+// A pair takes three trips to connect: one to hear each other, one to learn of that, and one to
+// report it. Each gets as long as a link that has gone quiet gets to come back.
+const step_time = silence_limit + settling_time
+
+// One end of a link: how far it has come, and when it last took a step forward.
 data LinkEnd { stage: Int, advanced: Duration }
 
-// By reporter, and then by peer. An end that has never been reported is none.
+// Both tables are by player, and then by peer.
 pub type Progress {
+  // An end that has never been reported is none.
   ends: [[LinkEnd?; max_players]; max_players] = [[none; max_players]; max_players],
+  // A pair that connects is none.
+  apart_since: [[Duration?; max_players]; max_players] = [[none; max_players]; max_players],
 }
 
 pub fn Progress.new() -> Progress { Progress {} }
 
-// An end's first report counts as a step forward, whatever it says, since every link starts silent.
 pub fn Progress.observe(edit self, reports: Reports, now: Duration) {
-  for reporter in 0..max_players {
-    report = reports.by_player[reporter] else continue
+  for player in 0..max_players {
     for peer in 0..max_players {
+      if peer == player { continue }
+      edit since = @apart_since[player][peer]
+      since = if reports.delay(player, peer) is none { since else now } else { none }
+
+      // A first report counts as a step forward, whatever it says, since every link starts silent.
+      report = reports.by_player[player] else continue
       stage = stage_of(report[peer])
-      edit end = @ends[reporter][peer]
+      edit end = @ends[player][peer]
       advanced = if end is some(known) and stage <= known.stage { known.advanced } else { now }
       end = LinkEnd { stage, advanced }
     }
   }
 }
 
-// Whether two of `members` who don't connect yet have taken a step forward after `time`.
-pub fn Progress.has_advanced(self, members: Group, reports: Reports, time: Duration) -> Bool {
-  for a in 0..max_players {
-    for b in 0..max_players {
-      is_apart = a != b and members.has(a) and members.has(b) and reports.delay(a, b) is none
-      if is_apart and @ends[a][b] is some(end) and end.advanced > time { return true }
-    }
-  }
+// Whether two of `members` don't connect, but have only just come apart or come a step closer.
+pub fn Progress.is_in_doubt(self, members: Group, now: Duration) -> Bool {
+  players = members.players()
+  players.any(player => players.any(peer => @may_yet_connect(player, peer, now)))
+}
 
-  false
+fn Progress.may_yet_connect(self, player: Player, peer: Player, now: Duration) -> Bool {
+  since = @apart_since[player][peer] else return false
+  now - since < settling_time
+    or (@ends[player][peer] is some(end) and now - end.advanced < step_time)
 }
 
 table stage_of(link: Link) -> Int {

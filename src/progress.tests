@@ -7,34 +7,41 @@ fn reporting(link: Link) -> Reports {
   reports
 }
 
-// Observes one set of reports a second from 1s on, and returns when a pair that's apart last
-// advanced.
-fn last_advance(history: [Reports], members: Group = first_players(3)) -> Int? {
-  var progress = Progress.new()
-  for index, reports in history { progress.observe(reports, (index + 1) * 1s) }
-  for second in reverse 0..history.size {
-    if progress.has_advanced(members, history[history.size - 1], second * 1s) { return second + 1 }
+// Observes a set of reports every 10s, and returns how long the last one leaves a link in doubt.
+fn doubt_after(history: [Reports], members: Group = first_players(3)) -> Duration {
+  var progress = Progress.new(), now = 0s, waited = 0s
+  for reports in history {
+    now += 10s
+    progress.observe(reports, now)
   }
 
-  none
+  while progress.is_in_doubt(members, now + waited) { waited += 1ms }
+  waited
 }
 
-test "a first report and each step forward count, but standing still or falling back doesn't" {
+test "a first report and each step forward earn 3s, but standing still or falling back doesn't" {
   (silent, one_way) = (reporting(:silent), reporting(:one_way))
-  expect last_advance([silent, silent]) == 1
-  expect last_advance([silent, one_way, one_way]) == 2
-  expect last_advance([silent, one_way, reporting(:two_way(40ms)), reporting(:two_way(90ms))]) == 3
-  expect last_advance([reports_without([]), one_way, silent]) == 1
-  expect last_advance([one_way, silent, one_way]) == 3
+  expect doubt_after([silent]) == 3s
+  expect doubt_after([silent, silent]) == 0s
+  expect doubt_after([silent, one_way]) == 3s
+  expect doubt_after([one_way, reporting(:two_way(40ms))]) == 3s
+  expect doubt_after([reporting(:two_way(40ms)), reporting(:two_way(90ms))]) == 0s
+  expect doubt_after([one_way, silent]) == 0s
+  expect doubt_after([one_way, silent, one_way]) == 3s
+}
+
+test "a pair that comes apart gets its own 2s, whatever other links have done" {
+  expect doubt_after([reports_without([]), reporting(:one_way)]) == 2s
+  expect doubt_after([reports_without([(1, 2)]), reports_without([(1, 2), (0, 2)])]) == 2s
 }
 
 test "a report that expires and comes back the same isn't a step" {
   var missing = reporting(:one_way)
   missing.by_player[0] = none
-  expect last_advance([reporting(:one_way), missing, reporting(:one_way)]) == 1
+  expect doubt_after([reporting(:one_way), missing, reporting(:one_way)]) == 0s
 }
 
 test "nobody waits for a pair that has connected, or for a player who has left" {
-  expect last_advance([reporting(:one_way), reports_without([])]) is none
-  expect last_advance([reporting(:one_way)], group_of([0, 2])) is none
+  expect doubt_after([reporting(:one_way), reports_without([])]) == 0s
+  expect doubt_after([reporting(:one_way)], group_of([0, 2])) == 0s
 }

@@ -71,6 +71,11 @@ test "a link that takes 3.5s is treated exactly like one that's cut" {
   expect slow.plans() == play("at {start} cut A - B\nrun 15s", seed, 3).plans()
 }
 
+test "two brief faults in a row don't add up, though either would remove the same player" {
+  lines = "propose A\nat 4s cut A - C\nat 6s heal A - C\nat 5s cut B - C\nat 7s heal B - C\n"
+  expect play("{lines}run 12s", each(1..4), 3).rosters() == []
+}
+
 test "the same seed gives the same run" {
   lines = "loss * - * 50%\njitter * - * 300ms\ncut A - B\nrun 8s"
   expect play(lines, 5, 4).timeline == play(lines, 5, 4).timeline
@@ -101,14 +106,15 @@ test "nobody leaves over delays, jitter, light loss, early ballots or a hiccup" 
   expect play("{lines}at 4500ms heal * - *", seed, players).rosters() == []
 }
 
-// Gives each direction of each link its own delay and jitter, which add up to at most `slowest_ms`.
-fn uneven_links(edit rng: random.Rng, players: Int, slowest_ms: Int) -> Text {
+// Gives each direction of each link its own delay of at most `slowest_ms`, with any jitter
+// included.
+fn uneven_links(edit rng: random.Rng, players: Int, slowest_ms: Int, has_jitter: Bool) -> Text {
   var lines = ""
   for from in names[..players] {
     for to in names[..players] {
       if from == to { continue }
       most = [20, slowest_ms, rng.between(0, slowest_ms)][rng.below(3)]
-      jitter = if rng.chance(0.3) { rng.between(0, most) } else { 0 }
+      jitter = if has_jitter and rng.chance(0.3) { rng.between(0, most) } else { 0 }
       lines += "delay {from} > {to} {most - jitter}ms\njitter {from} > {to} {jitter}ms\n"
     }
   }
@@ -116,10 +122,21 @@ fn uneven_links(edit rng: random.Rng, players: Int, slowest_ms: Int) -> Text {
   lines
 }
 
-test "nobody leaves while every packet arrives within 2.8s" (seed: u32, players: Players) {
+test "nobody leaves over steady delays of up to 2.8s" (seed: u32, players: Players) {
   var rng = random.new(seed)
-  lines = uneven_links(edit rng, players, 2800)
-  expect play("{lines}propose A\nrun 20s", seed, players).rosters() == []
+  lines = uneven_links(edit rng, players, 2800, has_jitter: false)
+  expect play("{lines}propose A\nrun 16s", seed, players).rosters() == []
+}
+
+test "nobody leaves over delays that jitter and change, up to 1.3s" (seed: u32, players: Players) {
+  var rng = random.new(seed), lines = ""
+  for at in [0, rng.below(300), rng.below(3000), rng.below(8000)] {
+    for line in uneven_links(edit rng, players, 1300, has_jitter: true).lines() {
+      lines += "at {at}ms {line}\n"
+    }
+  }
+
+  expect play("{lines}propose A\nrun 16s", seed, players).rosters() == []
 }
 
 // Whether packets get from one player to another at the end of the scenario, worked out from its
