@@ -34,7 +34,7 @@
 - No plan is proposed while two members who don't connect came apart in the last 2s, or a step closer
   in the last 3s. The steps are an end's first report, hearing the peer, and learning that it's heard.
 - Any packet ends a link's silence, even one that a newer packet has overtaken.
-- On quick links, a single outage of up to 2s removes nobody.
+- On quick links, of up to 300ms each way, a single outage of up to 2s removes nobody.
 - If flapping links put off a plan for 10s, in that way or by changing the best group, the latest
   one is proposed.
 - A ballot gets 2s before a console outbids it, and 2s more for each that the console has opened.

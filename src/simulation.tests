@@ -71,6 +71,13 @@ test "a link that takes 3.5s is treated exactly like one that's cut" {
   expect slow.plans() == play("at {start} cut A - B\nrun 15s", seed, 3).plans()
 }
 
+test "an outage of 2s removes nobody, even at the start, and one of 3.5s does" {
+  (start, seed) = (each(0s, 100ms, 5s), each(1..4))
+  outage = "propose C\nrun 12s\nat {start} cut A - B\n"
+  expect play("{outage}at {start + 2s} heal A - B", seed, 3).rosters() == []
+  expect play("{outage}at {start + 3.5s} heal A - B", seed, 3).rosters() == [group_of([0, 2])]
+}
+
 test "two brief faults in a row don't add up, though either would remove the same player" {
   lines = "propose A\nat 4s cut A - C\nat 6s heal A - C\nat 5s cut B - C\nat 7s heal B - C\n"
   expect play("{lines}run 12s", each(1..4), 3).rosters() == []
@@ -137,6 +144,19 @@ test "nobody leaves over delays that jitter and change, up to 1.3s" (seed: u32, 
   }
 
   expect play("{lines}propose A\nrun 16s", seed, players).rosters() == []
+}
+
+// The seed staggers the consoles' ticks, and the early ballot lets a plan out as soon as it's ripe.
+test "one outage of 2s removes nobody, on links of up to 300ms" (seed: u32, players: Players) {
+  var rng = random.new(seed)
+  var lines = uneven_links(edit rng, players, 300, has_jitter: true)
+  start = rng.below([200, 1500, 6000][rng.below(3)])
+  for _ in 0..rng.between(1, 4) {
+    lines += "at {start}ms cut {random_links(edit rng, players)}\n"
+  }
+
+  lines += "at {start + 2000}ms heal * - *\npropose A\nrun {start + 7000}ms"
+  expect play(lines, seed, players).rosters() == []
 }
 
 // Whether packets get from one player to another at the end of the scenario, worked out from its
