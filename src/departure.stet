@@ -42,8 +42,54 @@ pub fn reason_for(leaver: Player, plan: Plan) -> Reason {
   :broken_links(blockers, alternative)
 }
 
+// A leaver's blockers, by which direction of the link is broken.
+pub data Faults { both_ways: Group, inbound: Group, outbound: Group }
+
+pub fn faults_of(leaver: Player, blockers: Group, reports: Reports) -> Faults {
+  proved require reports.has_report_from(leaver)
+  proved require every peer: Player {
+    if blockers.has(peer) {
+      reports.has_report_from(peer) and reports.delay(leaver, peer) is none
+    }
+  }
+
+  // Each blocker is named exactly once, and nobody else is.
+  claim every peer: Player {
+    [result.both_ways, result.inbound, result.outbound].count(named => named.has(peer))
+      == if blockers.has(peer) { 1 } else { 0 }
+  }
+
+  claim every peer: Player {
+    if blockers.has(peer) {
+      (result.both_ways.has(peer) or result.inbound.has(peer)) == is_unheard(peer, leaver, reports)
+        and (result.both_ways.has(peer) or result.outbound.has(peer))
+          == is_unheard(leaver, peer, reports)
+    }
+  }
+
+  unheard = Group.matching(peer => blockers.has(peer) and is_unheard(peer, leaver, reports))
+  unreached = Group.matching(peer => blockers.has(peer) and is_unheard(leaver, peer, reports))
+  Faults {
+    both_ways: Group.matching(peer => unheard.has(peer) and unreached.has(peer)),
+    inbound: Group.matching(peer => unheard.has(peer) and not unreached.has(peer)),
+    outbound: Group.matching(peer => unreached.has(peer) and not unheard.has(peer)),
+  }
+}
+
 // Whether either end reports that `speaker`'s packets don't reach `listener`.
-pub fn is_unheard(speaker: Player, listener: Player, reports: Reports) -> Bool {
+fn is_unheard(speaker: Player, listener: Player, reports: Reports) -> Bool {
+  claim result
+    == (reports.link(listener, speaker) == :silent or reports.link(speaker, listener) == :one_way)
+
+  // A link that works isn't blamed.
+  claim if speaker != listener and reports.delay(speaker, listener) is not none { not result }
+
+  // Nor is the direction that still works, when both ends describe a one-way cut.
+  claim if reports.link(listener, speaker) == :one_way
+      and reports.link(speaker, listener) == :silent {
+    not result
+  }
+
   (reports.by_player[listener] is some(heard) and heard[speaker] is :silent)
     or (reports.by_player[speaker] is some(spoken) and spoken[listener] is :one_way)
 }

@@ -35,6 +35,11 @@ pub fn Reports.delay(self, a: Player, b: Player) -> Duration? {
 
 pub fn Reports.has_report_from(self, player: Player) -> Bool { @by_player[player] is not none }
 
+// What `reporter` says of its link to `peer`, if it has reported.
+pub spec fn Reports.link(self, reporter: Player, peer: Player) -> Link? {
+  if @by_player[reporter] is some(report) { report[peer] } else { none }
+}
+
 spec fn Reports.vouches(self, reporter: Player, peer: Player) -> Bool {
   @by_player[reporter] is some(report) and (reporter == peer or report[peer] is :two_way(_))
 }

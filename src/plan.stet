@@ -37,6 +37,10 @@ pub fn Plan.of(previous: Group, reports: Reports) -> Plan? {
 
 // Returns those who have to leave, with the longest-standing first.
 pub fn Plan.leavers(self) -> List<Player> {
+  claim every player: Player {
+    result.has(player) == (@previous.has(player) and not @members.has(player))
+  }
+
   @previous.players().filter(player => not @members.has(player))
 }
 

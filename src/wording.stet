@@ -1,5 +1,5 @@
 // Puts a ratified plan into words: who stays, why the host was picked, and why each player leaves.
-import ./departure { is_unheard, reason_for }
+import ./departure { Faults, faults_of, reason_for }
 import ./group { Group, Player }
 import ./plan { Plan, worst_delay }
 
@@ -42,33 +42,25 @@ fn Cast.explain_departure(self, leaver: Player, plan: Plan) -> List<Text> {
   match reason_for(leaver, plan) {
     :no_report => ["{name} leaves: the proposer had no recent link report from {name}."]
     :broken_links(blockers, alternative) => [
-      "{name} leaves: {@describe_links(leaver, blockers, plan)}.",
+      "{name} leaves: {@describe_faults(leaver, faults_of(leaver, blockers, plan.reports))}.",
       "  {@compare(leaver, alternative, plan.members)}",
     ]
   }
 }
 
-fn Cast.describe_links(self, leaver: Player, blockers: Group, plan: Plan) -> Text {
-  var both = List<Player>(), inbound = List<Player>(), outbound = List<Player>()
-  for peer in blockers.players() {
-    match (is_unheard(peer, leaver, plan.reports), is_unheard(leaver, peer, plan.reports)) {
-      (true, true) => both.push(peer)
-      (true, false) => inbound.push(peer)
-      (false, true) => outbound.push(peer)
-      (false, false) => panic("a blocker's link is broken in some direction")
+fn Cast.describe_faults(self, leaver: Player, faults: Faults) -> Text {
+  var clauses = List<Text>()
+  for (fault, peers) in [
+    ("has no link with", faults.both_ways),
+    ("can't hear", faults.inbound),
+    ("isn't heard by", faults.outbound),
+  ] {
+    if peers.size() > 0 {
+      clauses.push("{@name(leaver)} {fault} {@list(peers.players(), "or")}")
     }
   }
 
-  var faults = List<Text>()
-  for (fault, peers) in [
-    ("has no link with", both),
-    ("can't hear", inbound),
-    ("isn't heard by", outbound),
-  ] {
-    if not peers.is_empty() { faults.push("{@name(leaver)} {fault} {@list(peers, "or")}") }
-  }
-
-  faults.join("; ")
+  clauses.join("; ")
 }
 
 fn Cast.compare(self, leaver: Player, alternative: Group, members: Group) -> Text {
