@@ -1,3 +1,6 @@
+import random
+import ./wiring { Wiring, staying_line }
+
 // Each NAME.txt in scenarios/ has its story in NAME.out.
 const samples = embed "../scenarios/"
 
@@ -6,9 +9,9 @@ fn sample(name: Str) -> Text {
   bytes.utf8_lossy()
 }
 
-fn told(text: Str) -> Text {
+fn told(text: Str, seed: Int = 1) -> Text {
   script = scenario.parse(text)
-  tell(script, simulation.simulate(script, 1))
+  tell(script, simulation.simulate(script, seed))
 }
 
 test "the sample scenarios" {
@@ -29,4 +32,49 @@ test "the ending says who hasn't heard the news" {
 test "the ending says who has stayed without knowing it" {
   expect told(sample("takeover.txt").replace("run 15s", "run 11s"))
     .contains("Ann: stuck in session 1, hearing from no majority, and unaware of session 2.\n")
+}
+
+// Returns the lines that explain each ratified session: those that are indented below its voters.
+fn explanations(story: Str) -> List<List<Text>> {
+  var blocks = List<List<Text>>(), is_inside = false
+  for line in story.lines() {
+    if line.trim().starts_with("Voted: ") {
+      blocks.push([])
+      is_inside = true
+    } else if is_inside and line.starts_with(" ".repeat(12)) {
+      blocks[blocks.size - 1].push(line.trim())
+    } else {
+      is_inside = false
+    }
+  }
+
+  blocks
+}
+
+type Players = Int where 3 <= it <= 8
+
+test "the printed rosters and reasons match the real links, over two waves of failures" (
+  seed: u32,
+  players: Players,
+) {
+  var rng = random.new(seed), links = Wiring.new(players)
+  var members = links.everyone(), expected = List<List<Text>>()
+  for time in [1s, 9s] {
+    links.break_links(time, edit rng)
+    proposer = links.proposer(members) else continue
+    groups = links.groups(proposer, members)
+    staying = groups[0]
+    if staying == members { continue }
+    leavers = members.filter(player => not staying.has(player))
+    expected.push(
+      [staying_line(staying)] + leavers.flat_map(leaver => links.departure_lines(leaver, groups))
+    )
+
+    // A group that can't hear the vote never learns that it has been chosen.
+    if not links.reaches(proposer, staying[0], members) { break }
+    members = staying
+  }
+
+  printed = explanations(told("{links.script}run 17s", seed))
+  expect printed.map(lines => lines.filter(line => not line.starts_with("Host: "))) == expected
 }

@@ -1,0 +1,122 @@
+// A scenario's real links, and what the story should say of them. It's a model for tests, so it
+// shares nothing with the consoles, the reports or the wording.
+import random
+
+const names = ["A", "B", "C", "D", "E", "F", "G", "H"]
+
+// `script` is the scenario that gives the links this state.
+pub type Wiring { pub readonly script: Text, players: Int, cuts: Set<(Int, Int)> = Set() }
+
+pub fn Wiring.new(players: Int) -> Wiring {
+  Wiring { script: "players {names[..players].join(" ")}\n", players }
+}
+
+pub fn Wiring.everyone(self) -> List<Int> { List.filled_by(@players, player => player) }
+
+// Cuts a few links, or all of those between two sides, in one direction or both.
+pub fn Wiring.break_links(edit self, time: Duration, edit rng: random.Rng) {
+  for _ in 0..rng.between(1, 4) {
+    everyone = @everyone()
+    from = rng.sample(everyone, rng.between(1, 2))
+    others = everyone.filter(player => not from.has(player))
+    to = if rng.chance(0.2) { others } else { rng.sample(others, 1) }
+    way = rng.below(3)
+    if way != 0 { @cut(time, from, to) }
+    if way != 1 { @cut(time, to, from) }
+  }
+}
+
+fn Wiring.cut(edit self, time: Duration, senders: [Int], receivers: [Int]) {
+  for from in senders {
+    for to in receivers {
+      @cuts.add((from, to))
+      @script += "at {time} cut {names[from]} > {names[to]}\n"
+    }
+  }
+}
+
+fn Wiring.hears(self, listener: Int, speaker: Int) -> Bool { not @cuts.has((speaker, listener)) }
+
+// Returns those whose messages get to `listener`, by any route among `members`.
+fn Wiring.heard_by(self, listener: Int, members: [Int]) -> List<Int> {
+  var heard: List<Int> = [listener]
+  for _ in members {
+    heard = members.filter(speaker => heard.any(relay => @hears(relay, speaker)))
+  }
+
+  heard
+}
+
+// Whether messages get from `speaker` to `listener`, by any route among `members`.
+pub fn Wiring.reaches(self, speaker: Int, listener: Int, members: [Int]) -> Bool {
+  @heard_by(listener, members).has(speaker)
+}
+
+// Returns a member who can pass messages to and from a majority.
+pub fn Wiring.proposer(self, members: [Int]) -> Int? {
+  for member in members {
+    in_touch = @heard_by(member, members).count(peer => @reaches(member, peer, members))
+    if 2 * in_touch > members.size { return member }
+  }
+
+  none
+}
+
+// Returns each fully connected group that `proposer` can know of, with the best first.
+pub fn Wiring.groups(self, proposer: Int, members: [Int]) -> List<List<Int>> {
+  var groups: List<List<Int>> = [[]]
+  for player in @heard_by(proposer, members) {
+    for known in copy groups {
+      if known.all(peer => @hears(peer, player) and @hears(player, peer)) {
+        groups.push(known + [player])
+      }
+    }
+  }
+
+  groups.sorted_by(players => (-players.size, players))
+}
+
+pub fn staying_line(staying: [Int]) -> Text { "Staying: {listed(staying, "and")}." }
+
+// `groups` is the result of `Wiring.groups`, so the first one stays.
+pub fn Wiring.departure_lines(self, leaver: Int, groups: [List<Int>]) -> List<Text> {
+  (name, staying) = (names[leaver], groups[0])
+  rival = groups.first_where(players => players.has(leaver))
+    else return ["{name} leaves: the proposer had no recent link report from {name}."]
+
+  var faults = List<Text>()
+  for (fault, hears, is_heard) in [
+    ("has no link with", false, false),
+    ("can't hear", false, true),
+    ("isn't heard by", true, false),
+  ] {
+    peers =
+      staying.filter(peer => (@hears(leaver, peer), @hears(peer, leaver)) == (hears, is_heard))
+    if peers.size > 0 { faults.push("{name} {fault} {listed(peers, "or")}") }
+  }
+
+  // The player who settles a tie is the longest-standing one who is in only one of the two groups.
+  senior = @everyone().find_where(player => staying.has(player) != rival.has(player))
+    else panic("the leaver is in only one")
+
+  comparison = if rival.size == staying.size {
+    "A group with {name} is just as large, but the tie goes to {names[senior]}, who joined earlier."
+  } else {
+    "The largest group with {name} has {rival.size}, and this one has {staying.size}."
+  }
+
+  ["{name} leaves: {faults.join("; ")}.", comparison]
+}
+
+fn listed(players: [Int], conjunction: Str) -> Text {
+  var text = ""
+  for at, player in players {
+    if at > 0 {
+      text += if at == players.size - 1 { " {conjunction} " } else { ", " }
+    }
+
+    text += names[player]
+  }
+
+  text
+}
