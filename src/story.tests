@@ -53,28 +53,43 @@ fn explanations(story: Str) -> List<List<Text>> {
 
 type Players = Int where 3 <= it <= 8
 
-test "the printed rosters and reasons match the real links, over two waves of failures" (
+test "the printed rosters, hosts and reasons match the real links, through two failures" (
   seed: u32,
   players: Players,
 ) {
   var rng = random.new(seed), links = Wiring.new(players)
   var members = links.everyone(), expected = List<List<Text>>()
   for time in [1s, 9s] {
+    // The delays change as well, so old measurements would pick the wrong host. With few of them,
+    // there are ties.
+    links.set_delays(time, [5ms, 20ms, 35ms, 90ms], edit rng)
     links.break_links(time, edit rng)
     proposer = links.proposer(members) else continue
     groups = links.groups(proposer, members)
     staying = groups[0]
     if staying == members { continue }
     leavers = members.filter(player => not staying.has(player))
-    expected.push(
-      [staying_line(staying)] + leavers.flat_map(leaver => links.departure_lines(leaver, groups))
-    )
+    reasons = leavers.flat_map(leaver => links.departure_lines(leaver, groups))
+    expected.push([staying_line(staying), links.host_line(staying)] + reasons)
 
     // A group that can't hear the vote never learns that it has been chosen.
     if not links.reaches(proposer, staying[0], members) { break }
     members = staying
   }
 
-  printed = explanations(told("{links.script}run 17s", seed))
-  expect printed.map(lines => lines.filter(line => not line.starts_with("Host: "))) == expected
+  expect explanations(told("{links.script}run 17s", seed)) == expected
+}
+
+// Who stays depends on the timing here, but a round trip doesn't.
+test "the printed host is the best by the real delays, on slow and lossy links too" (
+  seed: u32,
+  players: Players,
+) {
+  var rng = random.new(seed), links = Wiring.new(players)
+  links.set_delays(0s, List.filled_by(6, _ => rng.below(1500) * 1ms), edit rng)
+  links.break_links(rng.below(6000) * 1ms, edit rng)
+  printed = explanations(told("{links.script}loss * - * {rng.below(40)}%\nrun 30s", seed))
+  for lines in printed {
+    expect lines[1] == links.host_line(links.staying_in(lines[0]))
+  }
 }

@@ -5,13 +5,29 @@ import random
 const names = ["A", "B", "C", "D", "E", "F", "G", "H"]
 
 // `script` is the scenario that gives the links this state.
-pub type Wiring { pub readonly script: Text, players: Int, cuts: Set<(Int, Int)> = Set() }
+pub type Wiring {
+  pub readonly script: Text,
+  players: Int,
+  cuts: Set<(Int, Int)> = Set(),
+  delays: [[Duration; 8]; 8] = [[20ms; 8]; 8],  // By sender, and then by receiver.
+}
 
 pub fn Wiring.new(players: Int) -> Wiring {
   Wiring { script: "players {names[..players].join(" ")}\n", players }
 }
 
 pub fn Wiring.everyone(self) -> List<Int> { List.filled_by(@players, player => player) }
+
+// Gives each direction of each link one of these delays.
+pub fn Wiring.set_delays(edit self, time: Duration, choices: [Duration], edit rng: random.Rng) {
+  for from in 0..@players {
+    for to in 0..@players {
+      if from == to { continue }
+      @delays[from][to] = choices[rng.below(choices.size)]
+      @script += "at {time} delay {names[from]} > {names[to]} {@delays[from][to]}\n"
+    }
+  }
+}
 
 // Cuts a few links, or all of those between two sides, in one direction or both.
 pub fn Wiring.break_links(edit self, time: Duration, edit rng: random.Rng) {
@@ -77,6 +93,25 @@ pub fn Wiring.groups(self, proposer: Int, members: [Int]) -> List<List<Int>> {
 }
 
 pub fn staying_line(staying: [Int]) -> Text { "Staying: {listed(staying, "and")}." }
+
+// Returns the players in a line that `staying_line` could have written.
+pub fn Wiring.staying_in(self, line: Str) -> List<Int> {
+  @everyone().filter(player => line.contains(" {names[player]}"))
+}
+
+pub fn Wiring.host_line(self, staying: [Int]) -> Text {
+  ranking = staying.map(player => (@worst_round_trip(player, staying), player)).sorted()
+  (best, host) = ranking[0]
+  (next_best, runner_up) = ranking.get(1) else return "Host: {names[host]}, who is alone."
+  start = "Host: {names[host]}, whose worst round trip is {best}. {names[runner_up]}'s is"
+  if next_best > best { return "{start} {next_best}." }
+  "{start} the same, but {names[host]} joined first."
+}
+
+fn Wiring.worst_round_trip(self, player: Int, group: [Int]) -> Duration {
+  peers = group.filter(peer => peer != player)
+  peers.map(peer => @delays[player][peer] + @delays[peer][player]).max() else 0s
+}
 
 // `groups` is the result of `Wiring.groups`, so the first one stays.
 pub fn Wiring.departure_lines(self, leaver: Int, groups: [List<Int>]) -> List<Text> {
