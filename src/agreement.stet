@@ -6,6 +6,7 @@ import ./group { Group, Player, max_players }
 import ./links { Reports }
 import ./membership { Membership }
 import ./plan { Plan }
+import ./steps { is_catch_up, is_count, is_fresh, is_move }
 import ./trail { Trail, empty_trail }
 
 part proofs/agreement

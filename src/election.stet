@@ -35,6 +35,7 @@ pub type Election {
   pub readonly electorate: Group,
   pub readonly stances: Stances,
 }
+  claim @stances[@me].voted_in() <= @stances[@me].promised
 
 pub fn Election.new(me: Player, electorate: Group) -> Election {
   Election { me, electorate, stances: [Stance {}; max_players] }

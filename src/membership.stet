@@ -22,6 +22,22 @@ pub fn Membership.gossip(self) -> Gossip {
   Gossip { history: @history, stances: @election.stances }
 }
 
+// Whether `gossip` is exactly what this console knows.
+pub spec fn Membership.says(self, gossip: Gossip) -> Bool {
+  gossip.history == @history and gossip.stances == @election.stances
+}
+
+// No session has been forgotten since `before`, nor a promise or a vote in the current one. A vote
+// only gives way to one in the same ballot or a higher one.
+pub spec fn Membership.remembers(self, before: Membership) -> Bool {
+  @election.me == before.election.me
+    and @history.size >= before.history.size
+    and every n, won in before.history { @history[n] == won }
+    and (@history.size > before.history.size
+      or (@election.own().promised >= before.election.own().promised
+        and @election.own().voted_in() >= before.election.own().voted_in()))
+}
+
 // Catches up with a console that's ahead, or joins in the vote of one that's in the same session.
 // A console that has left no longer votes, or passes votes on.
 pub fn Membership.hear(edit self, gossip: Gossip) {

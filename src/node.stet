@@ -7,6 +7,7 @@ import ./membership { Gossip, Membership }
 import ./monitor { Monitor, Probe }
 import ./plan { Plan }
 import ./progress { Progress, settling_time }
+import ./steps { is_hearing, is_own_step }
 
 pub const tick_interval = 100ms
 
@@ -78,6 +79,11 @@ pub fn Node.status(self, now: Duration) -> Status {
 
 // A console that has left goes on sending, since it may be the only one to know of a ratification.
 pub fn Node.tick(edit self, now: Duration, edit events: List<Event>) -> Packet {
+  // A console only changes its Membership by the steps that are proved safe, and sends it as it is.
+  claim is_own_step(old @membership, @membership) and @membership.remembers(old @membership)
+  claim @membership.says(result.gossip)
+  claim @bears_out_new(events, old events)
+
   @progress.observe(@monitor.reports(now), now)
 
   // Without a majority, the timers are reset too. Otherwise the first reports after a split has
@@ -86,7 +92,18 @@ pub fn Node.tick(edit self, now: Duration, edit events: List<Event>) -> Packet {
   Packet { gossip: @membership.gossip(), probe: @monitor.probe(now) }
 }
 
-pub fn Node.receive(edit self, packet: Packet, now: Duration, edit events: List<Event>) {
+// This takes two steps: it hears the packet, and then counts the votes. The result is the state
+// between them, which only proofs can read.
+pub fn Node.receive(
+  edit self,
+  packet: Packet,
+  now: Duration,
+  edit events: List<Event>,
+) -> ignorable ProofOnly<Membership> {
+  claim is_hearing(old @membership, result, packet.gossip) and is_own_step(result, @membership)
+  claim @membership.remembers(old @membership)
+  claim @bears_out_new(events, old events)
+
   sender = packet.probe.sender
   session = @membership.session()
   ballot = @membership.election.ballot()
@@ -98,12 +115,17 @@ pub fn Node.receive(edit self, packet: Packet, now: Duration, edit events: List<
     @ballot_since = now
   }
 
+  spec between = @membership
   @count_votes(edit events)
   if @membership.members().has(sender) { @monitor.receive(packet.probe, now) }
+  proof_only(between)
 }
 
 // Opens a ballot at once. Its plan still has to wait until the trouble is ripe.
 pub fn Node.open_ballot(edit self, now: Duration, edit events: List<Event>) {
+  claim is_own_step(old @membership, @membership) and @membership.remembers(old @membership)
+  claim @bears_out_new(events, old events)
+
   if not @membership.is_member() { return }
   @membership.open_ballot()
   @ballot_since = now
@@ -111,6 +133,9 @@ pub fn Node.open_ballot(edit self, now: Duration, edit events: List<Event>) {
 }
 
 fn Node.campaign(edit self, now: Duration, edit events: List<Event>) {
+  claim is_own_step(old @membership, @membership) and @membership.remembers(old @membership)
+  claim @bears_out_new(events, old events)
+
   plan = @best_plan(now)
   var trouble = @trouble else Trouble { best: plan.members, best_since: now, churn_since: now }
   trouble.observe(plan.members, @progress.is_in_doubt(plan.previous, now), now)
@@ -129,6 +154,9 @@ fn Node.campaign(edit self, now: Duration, edit events: List<Event>) {
 }
 
 fn Node.propose(edit self, plan: Plan, now: Duration, edit events: List<Event>) {
+  claim is_own_step(old @membership, @membership) and @membership.remembers(old @membership)
+  claim @bears_out_new(events, old events)
+
   taken_from = @membership.propose(plan)
   election = @membership.election
   vote = election.stances[election.me].vote else panic("a proposer votes for its own plan")
@@ -149,4 +177,15 @@ fn Node.reset_timers(edit self) {
 
 fn Node.best_plan(self, now: Duration) -> Plan {
   Plan.of(@membership.members(), @monitor.reports(now)) else panic("a member has its own report")
+}
+
+// Each ratification that has been added to `events` is in this console's history.
+pub spec fn Node.bears_out_new(self, events: [Event], before: [Event]) -> Bool {
+  every at in before.size..events.size { @bears_out(events[at]) }
+}
+
+pub spec fn Node.bears_out(self, event: Event) -> Bool {
+  if event is :ratified(session, won) {
+    2 <= session <= @membership.history.size + 1 and @membership.history[session - 2] == won
+  }
 }

@@ -73,50 +73,13 @@ spec fn Past.after(self, console: Membership, next: Membership) -> Past {
   }
 }
 
-spec fn is_fresh(state: Membership, me: Player, members: Group) -> Bool {
-  state.election.me == me
-    and state.members() == members
-    and every stance in state.election.stances { stance == Stance {} }
-}
-
 spec fn is_founder(state: Membership, me: Player, founders: Group) -> Bool {
   state.history.size == 0 and is_fresh(state, me, founders)
 }
 
-// The console stayed in its session, and heard a table or made a move of its own.
-spec fn is_move(before: Election, next: Election, heard: Stances) -> Bool {
-  next.me == before.me
-    and next.electorate == before.electorate
-    and every player in 0..max_players {
-      player == next.me
-        or next.stances[player] == before.stances[player]
-        or next.stances[player] == heard[player]
-    }
-    and (may_follow(next.own(), before.own(), heard) or is_proposal(before, next.own()))
-}
-
-spec fn is_proposal(before: Election, next: Stance) -> Bool {
-  before.can_propose()
-    and next.promised == before.ballot()
-    and next.vote is some(vote)
-    and vote.ballot == before.ballot()
-    and match before.latest_vote() {
-      some(earlier) => vote.plan == earlier.plan
-      none => vote.plan.previous == before.electorate
-    }
-}
-
 // The console went on to a later session, by the votes that it counted or by another's history.
 spec fn is_advance(console: Membership, next: Membership, states: [Membership]) -> Bool {
-  n = console.history.size
-  next.history.size > n
-    and is_fresh(next, console.election.me, next.history[next.history.size - 1].vote.plan.members)
-    and every at in 0..n { next.history[at] == console.history[at] }
-    and ((next.history.size == n + 1 and console.election.outcome() == next.history[n])
-      or any state in states {
-        state.history.size == next.history.size
-          and every at in n..next.history.size { next.history[at] == state.history[at] }
-      })
+  is_count(console, next) or any state in states { is_catch_up(console, next, state.history) }
 }
 
 spec fn is_step(console: Membership, next: Membership, states: [Membership]) -> Bool {
