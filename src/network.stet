@@ -32,6 +32,8 @@ pub type Network<T> {
 }
 
 pub fn Network.new<T>(seed: Int) -> Network<T> {
+  claim result.deliveries().size == 0
+
   Network {
     conditions: [[Condition {}; max_players]; max_players],
     in_flight: Heap(),
@@ -39,8 +41,12 @@ pub fn Network.new<T>(seed: Int) -> Network<T> {
   }
 }
 
+pub spec fn Network.deliveries<T>(self) -> [Delivery<T>] { @in_flight.items() }
+
 // Packets that are already on their way aren't affected.
 pub fn Network.apply<T>(edit self, change: Change, links: Links) {
+  claim identical(@deliveries(), (old self).deliveries())
+
   for sender in 0..max_players {
     for receiver in 0..max_players {
       if not links.has(sender, receiver) { continue }
@@ -57,6 +63,12 @@ pub fn Network.apply<T>(edit self, change: Change, links: Links) {
 }
 
 pub fn Network.send<T>(edit self, from: Player, to: Player, take packet: T, now: Duration) {
+  // The network may lose a packet, but it never alters one or makes one up.
+  claim every delivery in @deliveries() {
+    identical(delivery.packet, old packet)
+      or any earlier in (old self).deliveries() { identical(earlier, delivery) }
+  }
+
   condition = @conditions[from][to]
   if condition.is_cut or @rng.below(100) < condition.loss { return }
   time = now + condition.delay + @rng.between(0, condition.jitter.ms()) * 1ms
@@ -66,6 +78,14 @@ pub fn Network.send<T>(edit self, from: Player, to: Player, take packet: T, now:
 
 // Returns the next packet to arrive, unless that's after `deadline`.
 pub fn Network.next_delivery<T>(edit self, deadline: Duration) -> Delivery<T>? {
+  claim if result is some(delivery) {
+    any earlier in (old self).deliveries() { identical(earlier, delivery) }
+  }
+
+  claim every delivery in @deliveries() {
+    any earlier in (old self).deliveries() { identical(earlier, delivery) }
+  }
+
   if (try @in_flight.peek()).time > deadline { return none }
   @in_flight.pop(arrives_first)
 }
