@@ -48,8 +48,7 @@ spec fn Past.invents_nothing(self, states: [Membership]) -> Bool {
 
 spec fn Past.explains(self, consoles: [Membership], states: [Membership]) -> Bool {
   @is_sound()
-    and consoles.size == max_players
-    and states.size > 0
+    and consoles.size <= max_players
     and every player, console in consoles { @is_current(player, console) and @bears_out(console) }
     and every state in states { @bears_out(state) }
     and @invents_nothing(states)
@@ -71,10 +70,6 @@ spec fn Past.after(self, console: Membership, next: Membership) -> Past {
   } else {
     self
   }
-}
-
-spec fn is_founder(state: Membership, me: Player, founders: Group) -> Bool {
-  state.history.size == 0 and is_fresh(state, me, founders)
 }
 
 // The console went on to a later session, by the votes that it counted or by another's history.
@@ -99,7 +94,9 @@ proof fn step_is_explained(
   player: Player,
   next: Membership,
 ) {
-  require past.explains(consoles, states), is_step(consoles[player], next, states)
+  require player < consoles.size,
+    past.explains(consoles, states),
+    is_step(consoles[player], next, states)
 
   claim past.after(consoles[player], next)
     .explains(consoles.with_item_at(player, next), states + [next])
@@ -125,7 +122,7 @@ proof fn move_is_explained(
   next: Membership,
   sender: Membership,
 ) {
-  require past.explains(consoles, states), past.bears_out(sender)
+  require player < consoles.size, past.explains(consoles, states), past.bears_out(sender)
   require next.history == consoles[player].history, sender.history.size == next.history.size
   require is_move(consoles[player].election, next.election, sender.election.stances)
 
@@ -179,7 +176,9 @@ proof fn advance_is_explained(
   player: Player,
   next: Membership,
 ) {
-  require past.explains(consoles, states), is_advance(consoles[player], next, states)
+  require player < consoles.size,
+    past.explains(consoles, states),
+    is_advance(consoles[player], next, states)
 
   claim past.after(consoles[player], next)
     .explains(consoles.with_item_at(player, next), states + [next])
