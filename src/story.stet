@@ -65,18 +65,31 @@ fn Story.add_event(edit self, time: Duration, player: Player, event: Event) {
       )
     }
     :ratified(session, won) => {
-      if session > @latest_session() { @add_ratification(time, player, won) }
+      // Others count the same votes later, which isn't news. A different plan is proved never to
+      // win, but the story mustn't be what hides one.
+      if session > @latest_session() {
+        @plans.push(won.vote.plan)
+        @add_ratification(time, player, "Session {session} is ratified", won)
+      } else if won.vote.plan != @plan_of(session) {
+        @add_ratification(time, player, "Session {session} is ratified AGAIN, differently", won)
+      }
+
       @add_if_removed(time, player, session, "by counting the votes")
     }
     :learned(session, from) => @add_if_removed(time, player, session, "from {@cast.name(from)}")
   }
 }
 
-fn Story.add_ratification(edit self, time: Duration, counter: Player, won: Ratification) {
+fn Story.add_ratification(
+  edit self,
+  time: Duration,
+  counter: Player,
+  headline: Str,
+  won: Ratification,
+) {
   plan = won.vote.plan
-  @plans.push(plan)
   votes = "{won.voters.size()} of {plan.previous.size()} votes in ballot {@label(won.vote.ballot)}"
-  @add(time, "Session {@latest_session()} is ratified: {@cast.name(counter)} counts {votes}.")
+  @add(time, "{headline}: {@cast.name(counter)} counts {votes}.")
   @add_detail("Voted: {@cast.list(won.voters.players())}.")
   for line in @cast.explain(plan) { @add_detail(line) }
 }
@@ -89,7 +102,7 @@ fn Story.add_if_removed(edit self, time: Duration, player: Player, session: Int,
 
 fn Story.ending(self, console: Node, scenario: Scenario) -> Text {
   session = console.membership.session()
-  host = if session == 1 { scenario.host } else { @plan_of(session).host }
+  host = console.membership.history.last()?.vote.plan.host else scenario.host
   state = match console.status(scenario.length) {
     :left => return "left"
     :playing => "playing in session {session}, hosted by {@cast.name(host)}"

@@ -34,6 +34,17 @@ test "the ending says who has stayed without knowing it" {
     .contains("Ann: stuck in session 1, hearing from no majority, and unaware of session 2.\n")
 }
 
+// No run does this, so two runs that went different ways are spliced together.
+test "a second, different ratification of one session would be shown" {
+  script = scenario.parse("players Ann Bo Cy\ncut Bo - Cy\nrun 5s")
+  first = simulation.simulate(script, 1)
+  second = simulation.simulate(scenario.parse("players Ann Bo Cy\ncut Ann - Bo\nrun 5s"), 1)
+  spliced = tell(script, Outcome { ..first, timeline: first.timeline + second.timeline })
+  expect spliced.contains("Session 2 is ratified AGAIN, differently")
+  expect explanations(spliced).map(lines => lines[0]).first_items(2)
+    == ["Staying: Ann and Bo.", "Staying: Ann and Cy."]
+}
+
 // Returns the lines that explain each ratified session: those that are indented below its voters.
 fn explanations(story: Str) -> List<List<Text>> {
   var blocks = List<List<Text>>(), is_inside = false
