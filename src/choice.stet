@@ -22,6 +22,9 @@ pub fn best_group(pool: Group, reports: Reports) -> Group {
     if is_supported(other, pool, reports) { not other.outranks(result) }
   }
 
+  // Nobody is left out of a pool in which every pair connects.
+  claim if is_supported(pool, pool, reports) { result == pool }
+
   // Eight players have only 256 subsets, so try them all. Starting from the full one means that
   // most of the rest are outranked before their links are looked at.
   var best = Group { bits: 0 }
@@ -34,6 +37,7 @@ pub fn best_group(pool: Group, reports: Reports) -> Group {
     if candidate.outranks(best) and can_stay(candidate, pool, reports) { best = candidate }
   }
 
+  proof group.whole_outranks_part(pool, best)
   best
 }
 

@@ -76,6 +76,21 @@ pub fn Group.outranks(self, other: Group) -> Bool {
   if @size() != other.size() { @size() > other.size() } else { @bits > other.bits }
 }
 
+pub proof fn whole_outranks_part(whole: Group, some_of: Group) {
+  claim if every player: Player { whole.has(player) or not some_of.has(player) } {
+    some_of == whole or whole.outranks(some_of)
+  }
+
+  spec (all, few) = (whole.bits, some_of.bits)
+  prove if every player: Player { whole.has(player) or not some_of.has(player) } {
+    few & ~all == 0
+  } by {
+    prove every player in 0..max_players { all & bit(player) != 0 or few & bit(player) == 0 }
+  }
+
+  prove few & ~all != 0 or few == all or few.count_ones() < all.count_ones() by bits
+}
+
 pub spec fn Group.plus(self, player: Player) -> Group {
   claim every other: Player { result.has(other) == (other == player or @has(other)) }
   claim @has(player) or result.outranks(self)

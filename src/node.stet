@@ -1,6 +1,7 @@
 // The rules that each console follows. They decide when to call a vote, and leave what's safe to
 // vote for to Membership. The caller supplies the clock and the network: it calls `tick` every
 // `tick_interval`, sends the result to every peer, and passes whatever arrives to `receive`.
+import ./choice { is_supported }
 import ./election { Ballot, Ratification, Vote }
 import ./group { Group, Player }
 import ./membership { Gossip, Membership }
@@ -70,6 +71,10 @@ pub fn Node.new(me: Player, founders: Group) -> Node {
 }
 
 pub fn Node.status(self, now: Duration) -> Status {
+  claim if is_supported(@membership.members(), @membership.members(), @monitor.reports(now)) {
+    result is not :deciding
+  }
+
   if not @membership.is_member() { return :left }
   plan = @best_plan(now)
   reporters = Group.matching(player => plan.reports.has_report_from(player))
@@ -83,6 +88,15 @@ pub fn Node.tick(edit self, now: Duration, edit events: List<Event>) -> Packet {
   claim is_own_step(old @membership, @membership) and @membership.remembers(old @membership)
   claim @membership.says(result.gossip)
   claim @bears_out_new(events, old events)
+
+  // It neither opens a ballot nor proposes while its reports have every pair connected.
+  claim if is_supported(
+    (old @membership).members(),
+    (old @membership).members(),
+    @monitor.reports(now),
+  ) {
+    @membership == old @membership
+  }
 
   @progress.observe(@monitor.reports(now), now)
 
