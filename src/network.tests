@@ -23,6 +23,14 @@ test "packets arrive after their link's delay" {
   expect arrivals(edit network, 70ms) == [(100, 70ms)]
 }
 
+test "a delay can be one way" {
+  var network = Network<Int>(1)
+  network.apply(:delay(70ms), between(0, 1, false))
+  network.send(0, 1, 100, 0s)
+  network.send(1, 0, 101, 0s)
+  expect arrivals(edit network, 1h) == [(101, 20ms), (100, 70ms)]
+}
+
 test "a cut can be one way, and can heal" {
   var network = Network<Int>(1)
   network.apply(:cut, between(0, 1, false))

@@ -197,6 +197,13 @@ fn has_majority_in_touch(script: Scenario, members: [Player]) -> Bool {
   )
 }
 
+// Whether the last session is fully connected, or has no majority left to change it.
+fn has_moved_on(script: Scenario, outcome: Outcome) -> Bool {
+  members = (outcome.rosters().last() else script.founders()).players()
+  members.all(a => members.all(b => a == b or is_open(script, a, b)))
+    or not has_majority_in_touch(script, members)
+}
+
 test "after any storm, the last session is fully connected or has lost its majority" (
   seed: u32,
   players: Players,
@@ -214,9 +221,19 @@ test "after any storm, the last session is fully connected or has lost its major
   }
 
   script = scenario.parse("{lines}at 10s loss * - * 0%")
-  members = (simulate(script, seed).rosters().last() else script.founders()).players()
-  expect members.all(a => members.all(b => a == b or is_open(script, a, b)))
-    or not has_majority_in_touch(script, members)
+  expect has_moved_on(script, simulate(script, seed))
+}
+
+test "waiting for slow links doesn't keep a broken session going" (seed: u32, players: Players) {
+  var rng = random.new(seed)
+  var lines = "players {names[..players].join(" ")}\nrun 90s\nloss * - * {rng.below(30)}%\n"
+  lines += uneven_links(edit rng, players, 2800, has_jitter: true)
+  for _ in 0..rng.between(1, 3) {
+    lines += "at {rng.below(10_000)}ms cut {random_links(edit rng, players)}\n"
+  }
+
+  script = scenario.parse(lines)
+  expect has_moved_on(script, simulate(script, seed))
 }
 
 test "one failure leaves exactly the best group that the real links allow" (

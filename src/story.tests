@@ -34,6 +34,12 @@ test "the ending says who has stayed without knowing it" {
     .contains("Ann: stuck in session 1, hearing from no majority, and unaware of session 2.\n")
 }
 
+test "a player leaves once, however many later sessions they hear of" {
+  story = told("players Ann Bo Cy Dee\ncut Cy - Dee\nat 5s cut Bo - Cy\nrun 10s")
+  expect story.contains("Session 3 is ratified")
+  expect story.count("Dee finds out") == 1 and story.count("Cy finds out") == 1
+}
+
 // No run does this, so two runs that went different ways are spliced together.
 test "a second, different ratification of one session would be shown" {
   script = scenario.parse("players Ann Bo Cy\ncut Bo - Cy\nrun 5s")
