@@ -25,6 +25,17 @@ pub fn best_group(pool: Group, reports: Reports) -> Group {
   // Nobody is left out of a pool in which every pair connects.
   claim if is_supported(pool, pool, reports) { result == pool }
 
+  // That's the usual case, on nearly every tick.
+  if can_stay(pool, pool, reports) {
+    prove every other: Group {
+      if is_supported(other, pool, reports) { not other.outranks(pool) }
+    } by {
+      group.whole_outranks_part(pool, other)
+    }
+
+    return pool
+  }
+
   // Eight players have only 256 subsets, so try them all. Starting from the full one means that
   // most of the rest are outranked before their links are looked at.
   var best = Group { bits: 0 }
@@ -37,7 +48,6 @@ pub fn best_group(pool: Group, reports: Reports) -> Group {
     if candidate.outranks(best) and can_stay(candidate, pool, reports) { best = candidate }
   }
 
-  proof group.whole_outranks_part(pool, best)
   best
 }
 

@@ -4,6 +4,7 @@
 import ./choice { is_supported }
 import ./election { Ballot, Ratification, Vote }
 import ./group { Group, Player }
+import ./links { Reports }
 import ./membership { Gossip, Membership }
 import ./monitor { Monitor, Probe }
 import ./plan { Plan }
@@ -70,13 +71,15 @@ pub fn Node.new(me: Player, founders: Group) -> Node {
   Node { membership: Membership.new(me, founders), monitor: Monitor.new(me) }
 }
 
-pub fn Node.status(self, now: Duration) -> Status {
-  claim if is_supported(@membership.members(), @membership.members(), @monitor.reports(now)) {
+pub fn Node.status(self, now: Duration) -> Status { @status_by(@monitor.reports(now)) }
+
+fn Node.status_by(self, reports: Reports) -> Status {
+  claim if is_supported(@membership.members(), @membership.members(), reports) {
     result is not :deciding
   }
 
   if not @membership.is_member() { return :left }
-  plan = @best_plan(now)
+  plan = @best_plan(reports)
   reporters = Group.matching(player => plan.reports.has_report_from(player))
   if not reporters.is_majority_of(plan.previous) { return :no_majority }
   if plan.members == plan.previous { :playing } else { :deciding }
@@ -98,11 +101,17 @@ pub fn Node.tick(edit self, now: Duration, edit events: List<Event>) -> Packet {
     @membership == old @membership
   }
 
-  @progress.observe(@monitor.reports(now), now)
+  reports = @monitor.reports(now)
+  @progress.observe(reports, now)
 
   // Without a majority, the timers are reset too. Otherwise the first reports after a split has
   // healed would be acted on at once.
-  if @status(now) is :deciding { @campaign(now, edit events) } else { @trouble = none }
+  if @status_by(reports) is :deciding {
+    @campaign(reports, now, edit events)
+  } else {
+    @trouble = none
+  }
+
   Packet { gossip: @membership.gossip(), probe: @monitor.probe(now) }
 }
 
@@ -146,11 +155,11 @@ pub fn Node.open_ballot(edit self, now: Duration, edit events: List<Event>) {
   events.push(:opened(@membership.session() + 1, @membership.election.ballot()))
 }
 
-fn Node.campaign(edit self, now: Duration, edit events: List<Event>) {
+fn Node.campaign(edit self, reports: Reports, now: Duration, edit events: List<Event>) {
   claim is_own_step(old @membership, @membership) and @membership.remembers(old @membership)
   claim @bears_out_new(events, old events)
 
-  plan = @best_plan(now)
+  plan = @best_plan(reports)
   var trouble = @trouble else Trouble { best: plan.members, best_since: now, churn_since: now }
   trouble.observe(plan.members, @progress.is_in_doubt(plan.previous, now), now)
   is_ballot_running =
@@ -189,8 +198,8 @@ fn Node.reset_timers(edit self) {
   @ballot_since = none
 }
 
-fn Node.best_plan(self, now: Duration) -> Plan {
-  Plan.of(@membership.members(), @monitor.reports(now)) else panic("a member has its own report")
+fn Node.best_plan(self, reports: Reports) -> Plan {
+  Plan.of(@membership.members(), reports) else panic("a member has its own report")
 }
 
 // Each ratification that has been added to `events` is in this console's history.
