@@ -31,8 +31,9 @@
 ## Other rules
 - Without a majority, as in an even split or a broken pair, nobody is removed and the session waits.
 - A player whose report hasn't been renewed for 1s, by any route, can't be in the new group.
-- No plan is proposed while two members who don't connect came apart in the last 2s, or a step closer
-  in the last 3s. The steps are an end's first report, hearing the peer, and learning that it's heard.
+- No plan is proposed while two members who don't connect came apart in the last 2s, or came a step
+  closer in the last 3s. The steps are an end's first report, hearing the peer, and learning that
+  it's heard.
 - Any packet ends a link's silence, even one that a newer packet has overtaken.
 - On quick links, of up to 300ms each way, a single outage of up to 2s removes nobody.
 - If flapping links put off a plan for 10s, in that way or by changing the best group, the latest
