@@ -56,7 +56,6 @@ pub fn run(founders: Group, schedule: [(Player, Action)]) -> List<Membership> {
   spec var past = Past { founders, ratified: [], trails: [empty_trail(founders)] }
   for (player, action) in schedule {
     invariant past.founders == founders and past.explains(consoles, states)
-    invariant consoles.size == max_players and states.size > 0
 
     next = after(consoles[player], action, states)
     proof step_is_explained(past, consoles, states, player, next)

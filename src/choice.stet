@@ -30,6 +30,7 @@ pub fn best_group(pool: Group, reports: Reports) -> Group {
     prove every other: Group {
       if is_supported(other, pool, reports) { not other.outranks(pool) }
     } by {
+      // Any other group that could stay is a part of the pool.
       group.whole_outranks_part(pool, other)
     }
 

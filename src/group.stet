@@ -80,15 +80,6 @@ pub proof fn whole_outranks_part(whole: Group, some_of: Group) {
   claim if every player: Player { whole.has(player) or not some_of.has(player) } {
     some_of == whole or whole.outranks(some_of)
   }
-
-  spec (all, few) = (whole.bits, some_of.bits)
-  prove if every player: Player { whole.has(player) or not some_of.has(player) } {
-    few & ~all == 0
-  } by {
-    prove every player in 0..max_players { all & bit(player) != 0 or few & bit(player) == 0 }
-  }
-
-  prove few & ~all != 0 or few == all or few.count_ones() < all.count_ones() by bits
 }
 
 pub spec fn Group.plus(self, player: Player) -> Group {

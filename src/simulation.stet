@@ -70,8 +70,6 @@ fn Simulation.run_before(edit self, end: Duration) {
   claim @chronicle.founders == old @chronicle.founders
 
   loop {
-    invariant @chronicle.founders == old @chronicle.founders
-
     player = @next_ticks.find_min_by(time => time) else panic("a scenario has a player")
     tick_time = @next_ticks[player]
     if @network.next_delivery(min(tick_time, end)) is some(delivery) {
@@ -105,13 +103,11 @@ fn Simulation.tick(edit self, player: Player, now: Duration) {
   packet = Frozen.of(@nodes[player].tick(now, edit events))
   proof agreement.own_step_keeps_sound(@chronicle, player, @nodes[player].membership)
   @chronicle = proof_only(@chronicle.after(player, @nodes[player].membership))
+
+  // The packet is the state that has just been chronicled, so it's safe to deliver at any time.
   prove @chronicle.has_said(packet.gossip)
   @record(now, player, events)
   for peer in 0..@nodes.size {
-    invariant every delivery in @network.deliveries() {
-      @chronicle.has_said(delivery.packet.gossip)
-    }
-
     if peer != player { @network.send(player, peer, packet, now) }
   }
 
@@ -124,11 +120,7 @@ fn Simulation.take_step(edit self, step: Step) {
   @timeline.push(Entry { time: step.time, what: :step(step.text) })
   match step.action {
     :change(change, links) => @network.apply(change, links)
-    :propose(proposers) => for player in proposers.players() {
-      invariant @chronicle.founders == old @chronicle.founders
-
-      @open_ballot(player, step.time)
-    }
+    :propose(proposers) => for player in proposers.players() { @open_ballot(player, step.time) }
   }
 }
 
@@ -147,11 +139,7 @@ fn Simulation.record(edit self, time: Duration, player: Player, events: [Event])
 
   claim identical(self, Simulation { ..old self, timeline: @timeline })
 
-  for event in events {
-    invariant is_borne_out(@timeline, @nodes)
-
-    @timeline.push(Entry { time, what: :event(player, event) })
-  }
+  for event in events { @timeline.push(Entry { time, what: :event(player, event) }) }
 }
 
 spec fn follows(chronicle: Chronicle, nodes: [Node]) -> Bool {

@@ -147,6 +147,7 @@ proof fn move_is_explained(
   prove every state: Membership {
     if past.bears_out(state) { later.bears_out(state) }
   } by {
+    // A move takes nothing back, so old states and the packets that carry them stay true.
     stays_borne_out(past, later, state)
   }
 
