@@ -83,6 +83,15 @@ test "two brief faults in a row don't add up, though either would remove the sam
   expect play("{lines}run 12s", each(1..4), 3).rosters() == []
 }
 
+test "a dead console is removed, though the other two lose touch for 2s in every 4s" {
+  var lines = "run 25s\nat 1s cut C - *\n"
+  for second in 1..23 by 4 {
+    lines += "at {second}s cut A - B\nat {second + 2}s heal A - B\n"
+  }
+
+  expect play(lines, each(1..4), 3).rosters() == [first_players(2)]
+}
+
 test "the same seed gives the same run" {
   lines = "loss * - * 50%\njitter * - * 300ms\ncut A - B\nrun 8s"
   expect play(lines, 5, 4).timeline == play(lines, 5, 4).timeline
