@@ -245,6 +245,27 @@ test "waiting for slow links doesn't keep a broken session going" (seed: u32, pl
   expect has_moved_on(script, simulate(script, seed))
 }
 
+// As many consoles die as can be spared, so the majority needs every one of the rest.
+test "a majority that keeps losing touch still removes the dead" (seed: u32, players: Players) {
+  var rng = random.new(seed), order = first_players(players).players()
+  rng.shuffle(edit order)
+  (flapper, dead) = (names[order[0]], order.last_items((players - 1) / 2))
+  var lines = uneven_links(edit rng, players, 300, has_jitter: true)
+  for player in dead { lines += "at 1s cut {names[player]} - *\n" }
+  links = ["{flapper} - *", "{flapper} > *", "* > {flapper}"][rng.below(3)]
+  up_ms = rng.between(800, 2000)
+  var at = 1000
+  for _ in 0..16 {
+    lines += "at {at}ms loss {links} 100%\n"
+    at += rng.between(1200, [2000, 8000][rng.below(2)])
+    lines += "at {at}ms loss {links} 0%\n"
+    at += up_ms
+  }
+
+  roster = play("{lines}run {at}ms", seed, players).rosters().last() else first_players(players)
+  expect not dead.any(player => roster.has(player))
+}
+
 test "one failure leaves exactly the best group that the real links allow" (
   seed: u32,
   players: Players,
