@@ -37,7 +37,8 @@
 - Any packet ends a link's silence, even one that a newer packet has overtaken.
 - On quick links, of up to 300ms each way, a single outage of up to 2s removes nobody.
 - If flapping links put off a plan for 10s, in that way or by changing the best group, the latest
-  one is proposed.
+  one is proposed. Time without a majority doesn't count toward those 10s, and they only start
+  again if the majority is gone for 10s on end.
 - A ballot gets 2s before a console outbids it, and 2s more for each that the console has opened.
 - `propose` opens a ballot, but its plan still waits until somebody has had to leave for 2s.
 - A player who is about to be removed votes, and may be the proposer. One who has left only passes

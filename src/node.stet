@@ -16,6 +16,9 @@ pub const tick_interval = 100ms
 // If flapping links keep the trouble from settling for this long, the latest best group will do.
 const max_churn = 10s
 
+// Trouble is forgotten once the majority has been gone for this long.
+const max_pause = 10s
+
 // A ballot gets this long before it's outbid, and this much more for each that the console has
 // already opened, so that rivals on slow links eventually leave one of them time to win.
 const ballot_time = 2s
@@ -35,17 +38,25 @@ pub type Status =
   | no_majority  // It hears from too few of its session to change anything.
   | left
 
-// A spell in which somebody has to leave, and a majority is there to vote on it.
+// A spell in which somebody has to leave. It's paused while there's no majority to vote on it.
 data Trouble {
   best: Group,
   best_since: Duration,
-  churn_since: Duration,  // When it began, or was last found to be settled.
+  churn_since: Duration,  // When it began or was last settled, moved on by each pause since.
+  paused_since: Duration? = none,
   is_settled: Bool = false,
   ballots_opened: Int = 0,
 }
 
 // It's settled once the best group has stayed the same for a while, and no link is in doubt.
 fn Trouble.observe(edit self, best: Group, is_link_in_doubt: Bool, now: Duration) {
+  // After a pause it has to settle again, or the first reports from a healing split would be acted
+  // on at once. The churn goes on from where it was, so that a flapping majority still decides.
+  if @paused_since.take() is some(since) {
+    @best_since = now
+    @churn_since += now - since
+  }
+
   if best != @best {
     @best = best
     @best_since = now
@@ -53,6 +64,11 @@ fn Trouble.observe(edit self, best: Group, is_link_in_doubt: Bool, now: Duration
 
   @is_settled = now - @best_since >= settling_time and not is_link_in_doubt
   if @is_settled { @churn_since = now }
+}
+
+fn Trouble.paused(self, now: Duration) -> Trouble? {
+  since = @paused_since else now
+  if now - since < max_pause { Trouble { ..self, paused_since: since } } else { none }
 }
 
 fn Trouble.is_ripe(self, now: Duration) -> Bool { @is_settled or now - @churn_since >= max_churn }
@@ -103,13 +119,10 @@ pub fn Node.tick(edit self, now: Duration, edit events: List<Event>) -> Packet {
 
   reports = @monitor.reports(now)
   @progress.observe(reports, now)
-
-  // Without a majority, the timers are reset too. Otherwise the first reports after a split has
-  // healed would be acted on at once.
-  if @status_by(reports) is :deciding {
-    @campaign(reports, now, edit events)
-  } else {
-    @trouble = none
+  match @status_by(reports) {
+    :deciding => @campaign(reports, now, edit events)
+    :no_majority => if @trouble is some(trouble) { @trouble = trouble.paused(now) }
+    :playing | :left => @trouble = none
   }
 
   Packet { gossip: @membership.gossip(), probe: @monitor.probe(now) }
