@@ -92,6 +92,15 @@ test "a dead console is removed, though the other two lose touch for 2s in every
   expect play(lines, each(1..4), 3).rosters() == [first_players(2)]
 }
 
+test "a one-way even split removes nobody as it heals" {
+  outcome = play("at 10s cut B,D > A,C\nat 21294ms heal * - *\nrun 25s", 15, 4)
+  expect outcome.rosters() == []
+}
+
+test "nor does a one-way cut between two players, after an early ballot" {
+  expect play("propose A\nat 1s cut A > B\nat 1m heal A - B\nrun 65s", players: 2).rosters() == []
+}
+
 test "the same seed gives the same run" {
   lines = "loss * - * 50%\njitter * - * 300ms\ncut A - B\nrun 8s"
   expect play(lines, 5, 4).timeline == play(lines, 5, 4).timeline
