@@ -1,5 +1,5 @@
 // What consoles report about their links.
-import ./group { Player, max_players }
+import ./group { Group, Player, max_players }
 
 // A link, as the console at one end sees it.
 pub type Link =
@@ -38,6 +38,15 @@ pub fn Reports.has_report_from(self, player: Player) -> Bool { @by_player[player
 // What `reporter` says of its link to `peer`, if it has reported.
 pub spec fn Reports.link(self, reporter: Player, peer: Player) -> Link? {
   if @by_player[reporter] is some(report) { report[peer] } else { none }
+}
+
+// No other member of `pool` reports hearing anybody on `side`.
+pub spec fn Reports.is_cut_off(self, side: Group, pool: Group) -> Bool {
+  every speaker: Player, listener: Player {
+    if side.has(speaker) and pool.has(listener) and not side.has(listener) {
+      @link(listener, speaker) is none | some(:silent)
+    }
+  }
 }
 
 spec fn Reports.vouches(self, reporter: Player, peer: Player) -> Bool {

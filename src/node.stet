@@ -117,6 +117,15 @@ pub fn Node.tick(edit self, now: Duration, edit events: List<Event>) -> Packet {
     @membership == old @membership
   }
 
+  // Nor while they put it on a side that has no majority, and that nobody else hears.
+  claim every side: Group {
+    if side.has((old @membership).election.me)
+        and not side.is_majority_of((old @membership).members())
+        and @monitor.reports(now).is_cut_off(side, (old @membership).members()) {
+      @membership == old @membership
+    }
+  }
+
   reports = @monitor.reports(now)
   @progress.observe(reports, now)
   match @status_by(reports) {

@@ -275,6 +275,30 @@ test "a majority that keeps losing touch still removes the dead" (seed: u32, pla
   expect not dead.any(player => roster.has(player))
 }
 
+// Packets only cross from a side to a later one, if at all, and no side has a majority.
+test "a session with no majority calls no vote, and is whole once it heals" (
+  seed: u32,
+  players: Players,
+) {
+  var rng = random.new(seed), order = first_players(players).players().map(player => names[player])
+  rng.shuffle(edit order)
+  side_size = if rng.chance(0.7) { players / 2 } else { rng.between(1, players / 2) }
+  sides = order.chunks(side_size).map(side => side.join(","))
+  var lines = uneven_links(edit rng, players, 300, has_jitter: true)
+  healed = rng.between(4000, 20_000)
+  for at, side in sides {
+    for earlier in sides[..at] {
+      lines += "at 3s cut {side} {if rng.chance(0.8) { ">" } else { "-" }} {earlier}\n"
+      lines += "at {healed + rng.below(500)}ms heal {side} - {earlier}\n"
+    }
+  }
+
+  lines += "at {rng.below(6000)}ms propose {names[rng.below(players)]}\nrun {healed + 6000}ms"
+  outcome = play(lines, seed, players)
+  expect outcome.rosters() == []
+  expect outcome.events() is [:opened(_, _)]  // That's the scenario's own ballot.
+}
+
 test "one failure leaves exactly the best group that the real links allow" (
   seed: u32,
   players: Players,
