@@ -30,6 +30,7 @@
 
 ## Other rules
 - Without a majority, as in an even split or a broken pair, nobody is removed and the session waits.
+  A console's majority has to both hear it and be heard by it, by any route.
 - A player whose report hasn't been renewed for 1s, by any route, can't be in the new group.
 - No plan is proposed while two members who don't connect came apart in the last 2s, or came a step
   closer in the last 3s. The steps are an end's first report, hearing the peer, and learning that

@@ -35,6 +35,42 @@ pub fn Reports.delay(self, a: Player, b: Player) -> Duration? {
 
 pub fn Reports.has_report_from(self, player: Player) -> Bool { @by_player[player] is not none }
 
+// Returns `speaker`, and the members of `pool` that its packets reach by any route among them.
+pub fn Reports.audience(self, speaker: Player, pool: Group) -> Group {
+  // It's the smallest side that has the speaker and is cut off.
+  claim result.has(speaker) and @is_cut_off(result, pool)
+  claim every side: Group, player: Player {
+    if side.has(speaker) and @is_cut_off(side, pool) and result.has(player) { side.has(player) }
+  }
+
+  var reached = Group.matching(player => player == speaker)
+  loop {
+    invariant reached.has(speaker)
+    invariant every side: Group, player: Player {
+      if side.has(speaker) and @is_cut_off(side, pool) and reached.has(player) { side.has(player) }
+    }
+
+    wider = Group.matching(
+      player => reached.has(player) or (pool.has(player) and @hears_any(player, reached))
+    )
+    if wider == reached { return reached }
+    reached = wider
+  }
+}
+
+fn Reports.hears_any(self, listener: Player, speakers: Group) -> Bool {
+  claim result == any speaker in 0..max_players {
+    speakers.has(speaker) and @link(listener, speaker) is some(:one_way | :two_way(_))
+  }
+
+  report = @by_player[listener] else return false
+  for speaker in 0..max_players {
+    if speakers.has(speaker) and report[speaker] is not :silent { return true }
+  }
+
+  false
+}
+
 // What `reporter` says of its link to `peer`, if it has reported.
 pub spec fn Reports.link(self, reporter: Player, peer: Player) -> Link? {
   if @by_player[reporter] is some(report) { report[peer] } else { none }

@@ -36,6 +36,7 @@ pub type Status =
   | playing      // Every pair in its session connects.
   | deciding     // Somebody has to leave.
   | no_majority  // It hears from too few of its session to change anything.
+  | unheard      // It hears from enough of them, but too few hear it.
   | left
 
 // A spell in which somebody has to leave. It's paused while there's no majority to vote on it.
@@ -98,6 +99,8 @@ fn Node.status_by(self, reports: Reports) -> Status {
   plan = @best_plan(reports)
   reporters = Group.matching(player => plan.reports.has_report_from(player))
   if not reporters.is_majority_of(plan.previous) { return :no_majority }
+  audience = reports.audience(@membership.election.me, plan.previous)
+  if not audience.is_majority_of(plan.previous) { return :unheard }
   if plan.members == plan.previous { :playing } else { :deciding }
 }
 
@@ -130,7 +133,7 @@ pub fn Node.tick(edit self, now: Duration, edit events: List<Event>) -> Packet {
   @progress.observe(reports, now)
   match @status_by(reports) {
     :deciding => @campaign(reports, now, edit events)
-    :no_majority => if @trouble is some(trouble) { @trouble = trouble.paused(now) }
+    :no_majority | :unheard => if @trouble is some(trouble) { @trouble = trouble.paused(now) }
     :playing | :left => @trouble = none
   }
 

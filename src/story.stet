@@ -108,6 +108,7 @@ fn Story.ending(self, console: Node, scenario: Scenario) -> Text {
     :playing => "playing in session {session}, hosted by {@cast.name(host)}"
     :deciding => "in session {session}, with broken links and no decision yet"
     :no_majority => "stuck in session {session}, hearing from no majority"
+    :unheard => "stuck in session {session}, heard by no majority"
   }
 
   if session == @latest_session() { return state }

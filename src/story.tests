@@ -29,6 +29,12 @@ test "the ending says who hasn't heard the news" {
     .contains("Ann: stuck in session 1, hearing from no majority, and unaware of being removed.\n")
 }
 
+test "the ending says which way a majority is missing" {
+  story = told("players Ann Bo\ncut Ann > Bo\nrun 5s")
+  expect story.contains("Ann: stuck in session 1, heard by no majority.\n")
+  expect story.contains("Bo: stuck in session 1, hearing from no majority.\n")
+}
+
 test "the ending says who has stayed without knowing it" {
   expect told(sample("takeover.txt").replace("run 15s", "run 11s"))
     .contains("Ann: stuck in session 1, hearing from no majority, and unaware of session 2.\n")
