@@ -56,7 +56,7 @@ pub fn Election.open_ballot(edit self) {
 // that it hasn't promised to stay out of, and backs the highest ballot.
 pub fn Election.hear(edit self, heard: Stances) {
   claim @me == old @me and @electorate == old @electorate
-  claim may_follow(@own(), (old self).own(), heard)
+  claim may_follow(@own(), (old self).own(), heard) and @own().is_copied((old self).own(), heard)
   claim every player in 0..max_players {
     player == @me or @stances[player] == (old @stances)[player] or @stances[player] == heard[player]
   }
@@ -169,4 +169,11 @@ pub spec fn may_follow(next: Stance, before: Stance, heard: Stances) -> Bool {
       or (next.vote is some(vote)
         and before.promised <= vote.ballot <= next.promised
         and any stance in heard { stance.vote == vote }))
+}
+
+// Its promise and its vote, if it has them, each come from `before` or from `heard`.
+pub spec fn Stance.is_copied(self, before: Stance, heard: Stances) -> Bool {
+  (@promised == 0 or @promised == before.promised or any stance in heard {
+    @promised == stance.promised or @promised == stance.voted_in()
+  }) and (@vote is none or @vote == before.vote or any stance in heard { @vote == stance.vote })
 }

@@ -152,6 +152,10 @@ pub fn Node.receive(
   claim @membership.remembers(old @membership)
   claim @bears_out_new(events, old events)
 
+  // It never opens a ballot or proposes. A new promise or vote is one that the packet carried.
+  claim @membership.election.own()
+    .is_copied((old @membership).election.own(), packet.gossip.stances)
+
   sender = packet.probe.sender
   session = @membership.session()
   ballot = @membership.election.ballot()
@@ -173,6 +177,9 @@ pub fn Node.receive(
 pub fn Node.open_ballot(edit self, now: Duration, edit events: List<Event>) {
   claim is_own_step(old @membership, @membership) and @membership.remembers(old @membership)
   claim @bears_out_new(events, old events)
+
+  // It proposes nothing.
+  claim @membership.election.own().vote == (old @membership).election.own().vote
 
   if not @membership.is_member() { return }
   @membership.open_ballot()
