@@ -1,11 +1,23 @@
 # Notes
 
 ## Open questions about the spec
+- **May a group be chosen that can't hear the vote?** It is, since the spec asks for the largest
+  group that the reports support. But then nobody plays until a link heals. With `players A B C D E`,
+  `cut C,D,E > A,B` and `cut C - E`, the last three ratify A and B and leave, and those two never find
+  out. The alternative is to ignore the reports of anyone whom the proposer can't reach, which would
+  keep C and D.
+- **Should brief faults on different links add up?** They do if they overlap for 10s, so that the
+  session is never whole. Whoever's link is down at that moment can be removed, even if it's only
+  down for 2s. Heavy loss does the same: eight players usually lose somebody within a minute at 70%,
+  but not at 60%. The alternative is to only count links that have themselves been down for long,
+  and let such a session limp on.
 - **When does a slow link stop working?** Until a packet arrives, no console can tell a slow link
   from a cut one, so the two halves of rule 6 need an edge between them. We put it at about 3s each
   way, which is what a cut link gets. A link is working if it has a steady delay of up to 2.8s, or
   if its delay varies and every packet arrives within 1.3s. One that takes 3.5s is treated as cut.
-  In between, it depends on the consoles' timing and the other links.
+  In between, it depends on the consoles' timing and the other links. On links of about 1s or more,
+  a 2s outage or a split that has just healed can still remove somebody. The alternative is to wait
+  longer for links that were slow, which makes real removals slower too.
 - **How do two equally large groups compare?** We take "favoring longer-standing players" to mean
   that the group with the longest-standing player who is in only one of them wins.
 - **What is a delay?** Consoles share no clock, so we use the round trip, and the slower of a
@@ -15,8 +27,10 @@
 - **Does the host change when nobody has to leave?** We say no. A new session always removes
   somebody, and nobody joins or comes back.
 - **Can a removal rest on old reports?** Yes. Once a plan has a vote, it may be finished much later,
-  even if the links have healed, since other consoles can't rule out that it was ratified. We put
-  rule 1 first. The output shows when the plan was first proposed.
+  even if the links have healed. The output shows when the plan was first proposed. Rule 1 only
+  forces that when the plan may already have been ratified, but we also finish one that nobody but
+  its proposer voted for. The alternative is for voters to refuse a plan that their own reports
+  contradict, which needs a way to withdraw it, and a new proof of rule 1.
 
 ## Rules that must always hold
 1. One session number never has two different rosters or hosts, on any console.
@@ -44,4 +58,7 @@
 - `propose` opens a ballot, but its plan still waits until somebody has had to leave for 2s.
 - A player who is about to be removed votes, and may be the proposer. One who has left only passes
   on the ratified sessions.
+- Reports can lag on slow links, so a reason may name only one direction of a link that's cut both
+  ways.
+- `#` begins a comment even inside a word, so `players Ann#12 Bo` has just one player, Ann.
 - `heal` only undoes `cut`. No step affects the packets that are already on their way.
