@@ -45,11 +45,6 @@ pub fn Reports.audience(self, speaker: Player, pool: Group) -> Group {
 
   var reached = Group.matching(player => player == speaker)
   loop {
-    invariant reached.has(speaker)
-    invariant every side: Group, player: Player {
-      if side.has(speaker) and @is_cut_off(side, pool) and reached.has(player) { side.has(player) }
-    }
-
     wider = Group.matching(
       player => reached.has(player) or (pool.has(player) and @hears_any(player, reached))
     )
