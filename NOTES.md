@@ -6,31 +6,6 @@
   `cut C,D,E > A,B` and `cut C - E`, the last three ratify A and B and leave, and those two never find
   out. The alternative is to ignore the reports of anyone whom the proposer can't reach, which would
   keep C and D.
-- **Should brief faults on different links add up?** They do if they overlap for 10s, so that the
-  session is never whole. Whoever's link is down at that moment can be removed, even if it's only
-  down for 2s. Heavy loss does the same: eight players usually lose somebody within a minute at 70%,
-  but not at 60%. The alternative is to only count links that have themselves been down for long,
-  and let such a session limp on.
-- **When does a slow link stop working?** Until a packet arrives, no console can tell a slow link
-  from a cut one, so the two halves of rule 6 need an edge between them. We put it at about 3s each
-  way, which is what a cut link gets. A link is working if it has a steady delay of up to 2.8s, or
-  if its delay varies and every packet arrives within 1.3s. One that takes 3.5s is treated as cut.
-  In between, it depends on the consoles' timing and the other links. On links of about 1s or more,
-  a 2s outage or a split that has just healed can still remove somebody. The alternative is to wait
-  longer for links that were slow, which makes real removals slower too.
-- **How do two equally large groups compare?** We take "favoring longer-standing players" to mean
-  that the group with the longest-standing player who is in only one of them wins.
-- **What is a delay?** Consoles share no clock, so we use the round trip, and the slower of a
-  pair's two measurements. A tie for host goes to the longer-standing player.
-- **May the new group be a minority of the old one?** We allow it, down to one player. The spec
-  only asks for a majority to ratify it.
-- **Does the host change when nobody has to leave?** We say no. A new session always removes
-  somebody, and nobody joins or comes back.
-- **Can a removal rest on old reports?** Yes. Once a plan has a vote, it may be finished much later,
-  even if the links have healed. The output shows when the plan was first proposed. Rule 1 only
-  forces that when the plan may already have been ratified, but we also finish one that nobody but
-  its proposer voted for. The alternative is for voters to refuse a plan that their own reports
-  contradict, which needs a way to withdraw it, and a new proof of rule 1.
 
 ## Rules that must always hold
 1. One session number never has two different rosters or hosts, on any console.
@@ -43,6 +18,14 @@
 7. Everyone who is removed gets a reason, which is true of the agreed reports.
 
 ## Other rules
+- Of two equally large groups, the one wins that has the longest-standing player who is in only one
+  of them.
+- A delay is the slower of a pair's two round trips. A tie for host goes to the longer-standing
+  player.
+- The new group may be a minority of the old one, down to one player.
+- The host only changes when somebody leaves, and nobody joins or comes back.
+- A plan that has a vote may be finished much later, on its old reports, even if the links have
+  healed. The output shows when it was first proposed.
 - Without a majority, as in an even split or a broken pair, nobody is removed and the session waits.
   A console's majority has to both hear it and be heard by it, by any route.
 - A player whose report hasn't been renewed for 1s, by any route, can't be in the new group.
@@ -51,9 +34,16 @@
   it's heard.
 - Any packet ends a link's silence, even one that a newer packet has overtaken.
 - On quick links, of up to 300ms each way, a single outage of up to 2s removes nobody.
+- Until a packet arrives, no console can tell a slow link from a cut one, so rule 6 has an edge at
+  about 3s each way, which is what a cut link gets. A link is working if it has a steady delay of up
+  to 2.8s, or if its delay varies and every packet arrives within 1.3s. One that takes 3.5s is treated
+  as cut. In between, it depends on the consoles' timing and the other links.
 - If flapping links put off a plan for 10s, in that way or by changing the best group, the latest
   one is proposed. Time without a majority doesn't count toward those 10s, and they only start
   again if the majority is gone for 10s on end.
+- Brief faults on different links add up, if they overlap for 10s so that the session is never whole.
+  Whoever's link is down at that moment can be removed, even if it's only down for 2s. Heavy loss
+  does the same: eight players usually lose somebody within a minute at 70%, but not at 60%.
 - A ballot gets 2s before a console outbids it, and 2s more for each that the console has opened.
 - `propose` opens a ballot, but its plan still waits until somebody has had to leave for 2s.
 - A player who is about to be removed votes, and may be the proposer. One who has left only passes
