@@ -46,6 +46,123 @@ test "a player leaves once, however many later sessions they hear of" {
   expect story.count("Dee finds out") == 1 and story.count("Cy finds out") == 1
 }
 
+test "a group that can't hear the vote doesn't win a tie" {
+  story = told("players A B C D E\nat 2s cut C,D,E > A,B\nat 3s cut C - E\nrun 20s\n")
+  expect story == """
+      0.000s  Session 1: A, B, C, D and E. Host: A.
+      2.000s  * cut C,D,E > A,B
+      3.000s  * cut C - E
+      5.989s  C opens ballot C-1 for session 2.
+      6.051s  E opens ballot E-1 for session 2.
+      6.351s  E proposes session 2, without A, B or E.
+      6.428s  Session 2 is ratified: C counts 3 of 5 votes in ballot E-1.
+                Voted: C, D and E.
+                Staying: C and D.
+                Host: C, whose worst round trip is 40ms. D's is the same, but C joined first.
+                A leaves: A can't hear C or D.
+                  A can't hear the vote, by any route.
+                B leaves: B can't hear C or D.
+                  B can't hear the vote, by any route.
+                E leaves: E has no link with C.
+                  A group with E is just as large, but the tie goes to C, who joined earlier.
+      6.628s  E finds out from D, and leaves.
+     20.000s  The run ends.
+                A and B: stuck in session 1, hearing from no majority, and unaware of being removed.
+                C and D: playing in session 2, hosted by C.
+                E: left.
+
+    """
+}
+
+test "a group that can't hear the vote doesn't stay, though it's the largest" {
+  story = told(
+    "players A B C D E F G\nat 2s cut D,E,F,G > A,B,C\nat 2s cut D - F\nat 3s cut E - G\nrun 20s\n"
+  )
+  expect story == """
+      0.000s  Session 1: A, B, C, D, E, F and G. Host: A.
+      2.000s  * cut D,E,F,G > A,B,C
+      2.000s  * cut D - F
+      3.000s  * cut E - G
+      5.951s  E opens ballot E-1 for session 2.
+      6.151s  E proposes session 2, without A, B, C, F or G.
+      6.228s  Session 2 is ratified: G counts 4 of 7 votes in ballot E-1.
+                Voted: D, E, F and G.
+                Staying: D and E.
+                Host: D, whose worst round trip is 40ms. E's is the same, but D joined first.
+                A leaves: A can't hear D or E.
+                  A can't hear the vote, by any route.
+                B leaves: B can't hear D or E.
+                  B can't hear the vote, by any route.
+                C leaves: C can't hear D or E.
+                  C can't hear the vote, by any route.
+                F leaves: F has no link with D.
+                  A group with F is just as large, but the tie goes to D, who joined earlier.
+                G leaves: G has no link with E.
+                  A group with G is just as large, but the tie goes to E, who joined earlier.
+      6.228s  G finds out by counting the votes, and leaves.
+      6.271s  F finds out by counting the votes, and leaves.
+     20.000s  The run ends.
+                A, B and C: stuck in session 1, hearing from no majority, and unaware of being removed.
+                D and E: playing in session 2, hosted by D.
+                F and G: left.
+
+    """
+}
+
+test "a player who would have left anyway is still said not to hear the vote" {
+  story = told("players A B C\nat 2s cut * > A\nrun 10s\n")
+  expect story == """
+      0.000s  Session 1: A, B and C. Host: A.
+      2.000s  * cut * > A
+      5.081s  B opens ballot B-1 for session 2.
+      5.089s  C opens ballot C-1 for session 2.
+      5.289s  C proposes session 2, without A.
+      5.309s  Session 2 is ratified: B counts 2 of 3 votes in ballot C-1.
+                Voted: B and C.
+                Staying: B and C.
+                Host: B, whose worst round trip is 40ms. C's is the same, but B joined first.
+                A leaves: A can't hear B or C.
+                  A can't hear the vote, by any route.
+     10.000s  The run ends.
+                A: stuck in session 1, hearing from no majority, and unaware of being removed.
+                B and C: playing in session 2, hosted by B.
+
+    """
+}
+
+test "a group can hear the vote through players who are about to leave" {
+  story = told(
+    "players A B C D E\nat 2s cut C,E > A,B\nat 2s cut D > A\nat 2s cut B > D\nat 3s cut C - E\nrun 20s\n"
+  )
+  expect story == """
+      0.000s  Session 1: A, B, C, D and E. Host: A.
+      2.000s  * cut C,E > A,B
+      2.000s  * cut D > A
+      2.000s  * cut B > D
+      3.000s  * cut C - E
+      5.989s  C opens ballot C-1 for session 2.
+      6.051s  E opens ballot E-1 for session 2.
+      6.251s  E proposes session 2, without C, D or E.
+      6.328s  Session 2 is ratified: B counts 3 of 5 votes in ballot E-1.
+                Voted: B, D and E.
+                Staying: A and B.
+                Host: A, whose worst round trip is 40ms. B's is the same, but A joined first.
+                C leaves: C isn't heard by A or B.
+                  A group with C is just as large, but the tie goes to A, who joined earlier.
+                D leaves: D can't hear B; D isn't heard by A.
+                  A group with D is just as large, but the tie goes to A, who joined earlier.
+                E leaves: E isn't heard by A or B.
+                  A group with E is just as large, but the tie goes to A, who joined earlier.
+      6.328s  C finds out by counting the votes, and leaves.
+      6.401s  E finds out from B, and leaves.
+      6.409s  D finds out from C, and leaves.
+     20.000s  The run ends.
+                A and B: playing in session 2, hosted by A.
+                C, D and E: left.
+
+    """
+}
+
 // No run does this, so two runs that went different ways are spliced together.
 test "a second, different ratification of one session would be shown" {
   script = scenario.parse("players Ann Bo Cy\ncut Bo - Cy\nrun 5s")
