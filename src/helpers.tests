@@ -47,9 +47,16 @@ pub fn random_reports(seed: u32) -> Reports {
 pub fn plan_without(leaver: Player, previous: Group) -> Plan {
   var reports = reports_without([])
   reports.by_player[leaver] = none
-  Plan.of(previous, reports) else panic("somebody else has reported")
+  first_reporters_plan(previous, reports)
 }
 
 pub fn plan_for(count: Int, reports: Reports) -> Plan {
-  Plan.of(first_players(count), reports) else panic("somebody has reported")
+  first_reporters_plan(first_players(count), reports)
+}
+
+fn first_reporters_plan(previous: Group, reports: Reports) -> Plan {
+  proposer = previous.players().first_where(player => reports.has_report_from(player))
+    else panic("somebody has reported")
+
+  Plan.of(previous, proposer, reports) else panic("the proposer has reported")
 }

@@ -80,6 +80,14 @@ pub spec fn Reports.is_cut_off(self, side: Group, pool: Group) -> Bool {
   }
 }
 
+// `speaker`'s packets get to `listener`, directly or through members of `pool`, so there's no way
+// to cut the one off from the other.
+pub spec fn Reports.reaches(self, speaker: Player, listener: Player, pool: Group) -> Bool {
+  every side: Group {
+    if side.has(speaker) and @is_cut_off(side, pool) { side.has(listener) }
+  }
+}
+
 spec fn Reports.vouches(self, reporter: Player, peer: Player) -> Bool {
   @by_player[reporter] is some(report) and (reporter == peer or report[peer] is :two_way(_))
 }

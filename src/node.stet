@@ -231,7 +231,8 @@ fn Node.reset_timers(edit self) {
 }
 
 fn Node.best_plan(self, reports: Reports) -> Plan {
-  Plan.of(@membership.members(), reports) else panic("a member has its own report")
+  Plan.of(@membership.members(), @membership.election.me, reports)
+    else panic("a member has its own report")
 }
 
 // Each ratification that has been added to `events` is in this console's history.

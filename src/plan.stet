@@ -6,10 +6,16 @@ import ./links { Reports }
 // Only this module can make a Plan, so its claims hold for whatever the consoles ratify.
 pub type Plan {
   pub readonly previous: Group,
+  pub readonly proposer: Player,  // The first one. Whoever takes the plan over leaves it as it is.
   pub readonly reports: Reports,
   pub readonly members: Group,
   pub readonly host: Player,
 }
+  // Everyone who stays can hear the vote.
+  claim every player: Player {
+    if @members.has(player) { @reports.reaches(@proposer, player, @previous) }
+  }
+
   // Every pair connects both ways, and no group that does is larger or wins the tie.
   claim is_supported(@members, @previous, @reports)
   claim every other: Group {
@@ -19,7 +25,7 @@ pub type Plan {
   claim is_best_host(@host, @members, @reports)
 
 // Returns none if nobody in `previous` has reported.
-pub fn Plan.of(previous: Group, reports: Reports) -> Plan? {
+pub fn Plan.of(previous: Group, proposer: Player, reports: Reports) -> Plan? {
   claim if result is some(plan) { plan.previous == previous and plan.reports == reports }
   claim (result is not none)
     == any player in 0..max_players { previous.has(player) and reports.has_report_from(player) }
@@ -32,7 +38,7 @@ pub fn Plan.of(previous: Group, reports: Reports) -> Plan? {
   }
 
   host = try best_host(members, reports)
-  Plan { previous, reports, members, host }
+  Plan { previous, proposer, reports, members, host }
 }
 
 // Returns those who have to leave, with the longest-standing first.

@@ -35,7 +35,7 @@ test "the slower of a pair's two measurements counts" {
 }
 
 test "there's no plan without a report" {
-  expect Plan.of(first_players(8), Reports { by_player: [none; max_players] }) is none
+  expect Plan.of(first_players(8), 0, Reports { by_player: [none; max_players] }) is none
 }
 
 fn measured(reports: Reports, a: Player, b: Player) -> Duration {

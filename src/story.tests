@@ -220,6 +220,18 @@ test "the printed rosters, hosts and reasons match the real links, through two f
   expect explanations(told("{links.script}run 17s", seed)) == expected
 }
 
+test "whoever is chosen plays on, even if a minority can't hear the rest" (
+  seed: u32,
+  players: Players,
+) {
+  var rng = random.new(seed), links = Wiring.new(players)
+  links.deafen_minority(1s, edit rng)
+  story = told("{links.script}run 9s", seed)
+  [lines] = explanations(story) else panic("one failure takes one session")
+  staying = lines[0].trim_prefix("Staying: ").trim_suffix(".")
+  expect story.contains("  {staying}: playing in session 2")
+}
+
 // Who stays depends on the timing here, but a round trip doesn't.
 test "the printed host is the best by the real delays, on slow and lossy links too" (
   seed: u32,

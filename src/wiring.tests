@@ -42,6 +42,21 @@ pub fn Wiring.break_links(edit self, time: Duration, edit rng: random.Rng) {
   }
 }
 
+// Cuts the packets from a bare majority to the rest, apart from at most one link's. The majority is
+// left with patchy links, though one of them still connects with all the others.
+pub fn Wiring.deafen_minority(edit self, time: Duration, edit rng: random.Rng) {
+  var order = @everyone()
+  rng.shuffle(edit order)
+  (majority, minority) = (order[..@players / 2 + 1], order[@players / 2 + 1..])
+  spared = if rng.chance(0.3) { rng.choice(majority) } else { none }
+  for at, player in majority {
+    @cut(time, [player], if player == spared { minority[1..] } else { minority })
+    if at > 0 {
+      @cut(time, [player], majority[1..at].filter(_ => rng.chance(0.7)))
+    }
+  }
+}
+
 fn Wiring.cut(edit self, time: Duration, senders: [Int], receivers: [Int]) {
   for from in senders {
     for to in receivers {
