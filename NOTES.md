@@ -1,23 +1,24 @@
 # Notes
 
 ## Open questions about the spec
-- **May a group be chosen that can't hear the vote?** It is, since the spec asks for the largest
-  group that the reports support. But then nobody plays until a link heals. With `players A B C D E`,
-  `cut C,D,E > A,B` and `cut C - E`, the last three ratify A and B and leave, and those two never find
-  out. The alternative is to ignore the reports of anyone whom the proposer can't reach, which would
-  keep C and D.
+- **Whose report says that the vote gets across a link?** We go by the listener's alone, since the
+  speaker only knows at second hand, and not at all on a one-way link. So a member with no recent
+  report isn't a route, even if others still report links to it. It only matters while reports lag.
 
 ## Rules that must always hold
 1. One session number never has two different rosters or hosts, on any console.
 2. Nobody is removed until more than half of the old session has voted for that group and host.
-3. Every pair of players who stay connects both ways, by the agreed reports.
-4. No larger group could have stayed, and a tie favors the longer-standing players.
+3. Everyone who stays can hear the vote, and every pair of them connects both ways, by the agreed
+   reports.
+4. No larger group of such players could have stayed, and a tie favors the longer-standing players.
 5. Nobody in the group has a lower worst-case delay than its host.
 6. Nobody is removed from a session whose links have all kept working. When links stay broken and
    a majority can still pass messages around, the session moves on.
 7. Everyone who is removed gets a reason, which is true of the agreed reports.
 
 ## Other rules
+- A leaver who has a report and can't hear the vote is told so, in place of the comparison of groups,
+  even if it would have left anyway. Its broken links are still named first.
 - Of two equally large groups, the one wins that has the longest-standing player who is in only one
   of them.
 - A delay is the slower of a pair's two round trips. A tie for host goes to the longer-standing

@@ -8,12 +8,18 @@ pub type Reason =
   | no_report
   // `blockers` stay and don't connect with the player. `alternative` is the best group that has it.
   | broken_links(blockers: Group, alternative: Group)
+  // The player has blockers too, but no group could have kept it.
+  | cannot_hear_vote(blockers: Group)
 
 pub fn reason_for(leaver: Player, plan: Plan) -> Reason {
   require plan.previous.has(leaver), not plan.members.has(leaver)
 
   claim (result is :no_report) == (plan.reports.by_player[leaver] is none)
-  claim if result is :broken_links(blockers, _) {
+  claim (result is :cannot_hear_vote(_))
+    == (plan.reports.has_report_from(leaver)
+      and not plan.reports.reaches(plan.proposer, leaver, plan.previous))
+
+  claim if result is :broken_links(blockers, _) | :cannot_hear_vote(blockers) {
     any player in 0..max_players { blockers.has(player) } and every player in 0..max_players {
       blockers.has(player)
         == (plan.members.has(player) and plan.reports.delay(leaver, player) is none)
@@ -22,7 +28,7 @@ pub fn reason_for(leaver: Player, plan: Plan) -> Reason {
 
   claim if result is :broken_links(_, alternative) {
     alternative.has(leaver)
-      and is_supported(alternative, plan.previous, plan.reports)
+      and is_supported(alternative, plan.audience, plan.reports)
       and every other: Group {
         if other.has(leaver) and is_supported(other, plan.previous, plan.reports) {
           not other.outranks(alternative)
@@ -36,8 +42,9 @@ pub fn reason_for(leaver: Player, plan: Plan) -> Reason {
     player => plan.previous.has(player) and reports.delay(leaver, player) is not none
   )
   blockers = Group.matching(player => plan.members.has(player) and not reachable.has(player))
+  if not plan.audience.has(leaver) { return :cannot_hear_vote(blockers) }
   alternative = best_group(reachable, reports)
-  proof best_group_has_no_room(plan.members, leaver, plan.previous, reports)
+  proof best_group_has_no_room(plan.members, leaver, plan.audience, reports)
   proof best_group_has_no_room(alternative, leaver, reachable, reports)
   :broken_links(blockers, alternative)
 }

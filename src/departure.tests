@@ -16,10 +16,16 @@ test "a player who would have cost two others their places" {
     == :broken_links(group_of([1, 2]), group_of([0, 3]))
 }
 
+test "a player who can't hear the vote" {
+  expect reason_for(2, plan_for(3, reports_without([(0, 2), (1, 2)])))
+    == :cannot_hear_vote(group_of([0, 1]))
+}
+
 test "every blocker has a direction that's reported broken, and no working link does" (seed: u32) {
   plan = plan_for(8, random_reports(seed))
   for leaver in plan.leavers() {
-    :broken_links(blockers, _) = reason_for(leaver, plan) else continue
+    (:broken_links(blockers, _) | :cannot_hear_vote(blockers)) =
+      reason_for(leaver, plan) else continue
     for member in plan.members.players() {
       expect blockers.has(member)
         == (is_unheard(leaver, member, plan.reports) or is_unheard(member, leaver, plan.reports))

@@ -95,12 +95,19 @@ fn Node.status_by(self, reports: Reports) -> Status {
     result is not :deciding
   }
 
+  claim every side: Group {
+    if side.has(@membership.election.me)
+        and not side.is_majority_of(@membership.members())
+        and reports.is_cut_off(side, @membership.members()) {
+      result is not :deciding
+    }
+  }
+
   if not @membership.is_member() { return :left }
   plan = @best_plan(reports)
   reporters = Group.matching(player => plan.reports.has_report_from(player))
   if not reporters.is_majority_of(plan.previous) { return :no_majority }
-  audience = reports.audience(@membership.election.me, plan.previous)
-  if not audience.is_majority_of(plan.previous) { return :unheard }
+  if not plan.audience.is_majority_of(plan.previous) { return :unheard }
   if plan.members == plan.previous { :playing } else { :deciding }
 }
 

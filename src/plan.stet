@@ -8,37 +8,58 @@ pub type Plan {
   pub readonly previous: Group,
   pub readonly proposer: Player,  // The first one. Whoever takes the plan over leaves it as it is.
   pub readonly reports: Reports,
+  pub readonly audience: Group,  // The old members who can hear the vote.
   pub readonly members: Group,
   pub readonly host: Player,
 }
+  claim every player: Player {
+    @audience.has(player)
+      == (@previous.has(player) and @reports.reaches(@proposer, player, @previous))
+  }
+
   // Everyone who stays can hear the vote.
   claim every player: Player {
     if @members.has(player) { @reports.reaches(@proposer, player, @previous) }
   }
 
-  // Every pair connects both ways, and no group that does is larger or wins the tie.
+  // Every pair connects both ways, and no such group in the audience is larger or wins the tie.
   claim is_supported(@members, @previous, @reports)
   claim every other: Group {
-    if is_supported(other, @previous, @reports) { not other.outranks(@members) }
+    if is_supported(other, @audience, @reports) { not other.outranks(@members) }
   }
+
+  // Nobody leaves a session in which every pair connects.
+  claim if is_supported(@previous, @previous, @reports) { @members == @previous }
 
   claim is_best_host(@host, @members, @reports)
 
-// Returns none if nobody in `previous` has reported.
+// Returns none unless `proposer` is in `previous` and has reported.
 pub fn Plan.of(previous: Group, proposer: Player, reports: Reports) -> Plan? {
-  claim if result is some(plan) { plan.previous == previous and plan.reports == reports }
-  claim (result is not none)
-    == any player in 0..max_players { previous.has(player) and reports.has_report_from(player) }
-
-  members = best_group(previous, reports)
-  prove every player in 0..max_players {
-    if previous.has(player) and reports.has_report_from(player) {
-      is_supported(Group { bits: 0 }.plus(player), previous, reports)
-    }
+  claim if result is some(plan) {
+    plan.previous == previous and plan.proposer == proposer and plan.reports == reports
   }
 
+  claim (result is not none) == (previous.has(proposer) and reports.has_report_from(proposer))
+
+  if not previous.has(proposer) or not reports.has_report_from(proposer) { return none }
+  audience = reports.audience(proposer, previous)
+  prove if is_supported(previous, previous, reports) { audience == previous } by {
+    // Everyone hears the proposer directly.
+    prove every player: Player {
+      if previous.has(player) and player != proposer {
+        reports.link(player, proposer) is some(:two_way(_))
+      }
+    }
+
+    prove every player: Player { audience.has(player) == previous.has(player) }
+    group.whole_outranks_part(previous, audience)
+    group.whole_outranks_part(audience, previous)
+  }
+
+  members = best_group(audience, reports)
+  prove is_supported(Group { bits: 0 }.plus(proposer), audience, reports)
   host = try best_host(members, reports)
-  Plan { previous, proposer, reports, members, host }
+  Plan { previous, proposer, reports, audience, members, host }
 }
 
 // Returns those who have to leave, with the longest-standing first.

@@ -38,6 +38,40 @@ test "there's no plan without a report" {
   expect Plan.of(first_players(8), 0, Reports { by_player: [none; max_players] }) is none
 }
 
+test "only a member who has reported can propose" {
+  var reports = reports_without([])
+  reports.by_player[0] = none
+  expect Plan.of(first_players(3), each(0, 3), reports) is none
+}
+
+// Players 0 and 1 connect, and only hear 2. That hears 3, which hears 4.
+fn chain_of_relays() -> Reports {
+  var reports = reports_without([(0, 3), (0, 4), (1, 3), (1, 4), (2, 4)])
+  for (listener, speaker) in [(0, 2), (1, 2), (2, 3), (3, 4)] {
+    set_link(edit reports, listener, speaker, :one_way)
+    set_link(edit reports, speaker, listener, :silent)
+  }
+
+  reports
+}
+
+test "the vote is heard through any number of leavers, but not through an outsider" {
+  expect Plan.of(first_players(5), 4, chain_of_relays())?.members == group_of([0, 1])
+  expect Plan.of(group_of([0, 1, 2, 4]), 4, chain_of_relays())?.members == group_of([4])
+}
+
+test "each hop of a route needs its listener's report, whatever the speaker says" {
+  var reports = chain_of_relays()
+  set_link(edit reports, 4, 3, :two_way(40ms))
+  if each(true, false) {
+    set_link(edit reports, 3, 4, :silent)
+  } else {
+    reports.by_player[3] = none
+  }
+
+  expect Plan.of(first_players(5), 4, reports)?.members == group_of([4])
+}
+
 fn measured(reports: Reports, a: Player, b: Player) -> Duration {
   if a != b and reports.by_player[a] is some(report) and report[b] is :two_way(delay) {
     delay

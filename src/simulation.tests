@@ -193,8 +193,9 @@ fn is_open(script: Scenario, from: Player, to: Player) -> Bool {
   open
 }
 
-// Whether more than half of `members` can pass messages to and from each other, by any route.
-fn has_majority_in_touch(script: Scenario, members: [Player]) -> Bool {
+// Returns those of `members` who can pass messages to and from each other, by any route, if they're
+// more than half.
+fn majority_in_touch(script: Scenario, members: [Player]) -> List<Player>? {
   var reaches = Set<(Player, Player)>()
   for a in members {
     for b in members {
@@ -210,16 +211,15 @@ fn has_majority_in_touch(script: Scenario, members: [Player]) -> Bool {
     }
   }
 
-  members.any(
-    a => 2 * members.count(b => reaches.has((a, b)) and reaches.has((b, a))) > members.size
-  )
+  sides = members.map(a => members.filter(b => reaches.has((a, b)) and reaches.has((b, a))))
+  sides.first_where(side => 2 * side.size > members.size)
 }
 
 // Whether the last session is fully connected, or has no majority left to change it.
 fn has_moved_on(script: Scenario, outcome: Outcome) -> Bool {
   members = (outcome.rosters().last() else script.founders()).players()
   members.all(a => members.all(b => a == b or is_open(script, a, b)))
-    or not has_majority_in_touch(script, members)
+    or majority_in_touch(script, members) is none
 }
 
 test "after any storm, the last session is fully connected or has lost its majority" (
@@ -307,9 +307,16 @@ test "one failure leaves exactly the best group that the real links allow" (
   var lines = "players {names[..players].join(" ")}\nrun 9s\n"
   for _ in 0..rng.between(1, 5) { lines += "at 1s cut {random_links(edit rng, players)}\n" }
   script = scenario.parse(lines)
-  everyone = script.founders().players()
+  rosters = simulate(script, seed).rosters().map(roster => roster.players())
+
+  // These are the players who can both get a report to the proposer and hear the vote.
+  in_touch = majority_in_touch(script, script.founders().players()) else {
+    expect rosters == []
+    return
+  }
+
   var groups: List<List<Player>> = [[]]
-  for player in everyone {
+  for player in in_touch {
     for known in copy groups {
       if known.all(peer => is_open(script, peer, player) and is_open(script, player, peer)) {
         groups.push(known + [player])
@@ -318,10 +325,5 @@ test "one failure leaves exactly the best group that the real links allow" (
   }
 
   best = groups.sorted_by(members => (-members.size, members))[0]
-  rosters = simulate(script, seed).rosters().map(roster => roster.players())
-  if has_majority_in_touch(script, everyone) {
-    expect rosters == [best]
-  } else {
-    expect rosters == []
-  }
+  expect rosters == [best]
 }

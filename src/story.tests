@@ -203,17 +203,18 @@ test "the printed rosters, hosts and reasons match the real links, through two f
     // The delays change as well, so old measurements would pick the wrong host. With few of them,
     // there are ties.
     links.set_delays(time, [5ms, 20ms, 35ms, 90ms], edit rng)
-    links.break_links(time, edit rng)
+    if rng.chance(0.25) {
+      links.deafen_minority(time, edit rng)
+    } else {
+      links.break_links(time, edit rng)
+    }
+
     proposer = links.proposer(members) else continue
-    groups = links.groups(proposer, members)
-    staying = groups[0]
+    staying = links.groups(proposer, members)[0]
     if staying == members { continue }
     leavers = members.filter(player => not staying.has(player))
-    reasons = leavers.flat_map(leaver => links.departure_lines(leaver, groups))
+    reasons = leavers.flat_map(leaver => links.departure_lines(leaver, proposer, members))
     expected.push([staying_line(staying), links.host_line(staying)] + reasons)
-
-    // A group that can't hear the vote never learns that it has been chosen.
-    if not links.reaches(proposer, staying[0], members) { break }
     members = staying
   }
 

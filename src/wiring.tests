@@ -79,7 +79,7 @@ fn Wiring.heard_by(self, listener: Int, members: [Int]) -> List<Int> {
 }
 
 // Whether messages get from `speaker` to `listener`, by any route among `members`.
-pub fn Wiring.reaches(self, speaker: Int, listener: Int, members: [Int]) -> Bool {
+fn Wiring.reaches(self, speaker: Int, listener: Int, members: [Int]) -> Bool {
   @heard_by(listener, members).has(speaker)
 }
 
@@ -93,10 +93,11 @@ pub fn Wiring.proposer(self, members: [Int]) -> Int? {
   none
 }
 
-// Returns each fully connected group that `proposer` can know of, with the best first.
+// Returns each fully connected group that `proposer` can know of and reach, with the best first.
 pub fn Wiring.groups(self, proposer: Int, members: [Int]) -> List<List<Int>> {
   var groups: List<List<Int>> = [[]]
   for player in @heard_by(proposer, members) {
+    if not @reaches(proposer, player, members) { continue }
     for known in copy groups {
       if known.all(peer => @hears(peer, player) and @hears(player, peer)) {
         groups.push(known + [player])
@@ -128,11 +129,12 @@ fn Wiring.worst_round_trip(self, player: Int, group: [Int]) -> Duration {
   peers.map(peer => @delays[player][peer] + @delays[peer][player]).max() else 0s
 }
 
-// `groups` is the result of `Wiring.groups`, so the first one stays.
-pub fn Wiring.departure_lines(self, leaver: Int, groups: [List<Int>]) -> List<Text> {
+pub fn Wiring.departure_lines(self, leaver: Int, proposer: Int, members: [Int]) -> List<Text> {
+  groups = @groups(proposer, members)
   (name, staying) = (names[leaver], groups[0])
-  rival = groups.first_where(players => players.has(leaver))
-    else return ["{name} leaves: the proposer had no recent link report from {name}."]
+  if not @reaches(leaver, proposer, members) {
+    return ["{name} leaves: the proposer had no recent link report from {name}."]
+  }
 
   var faults = List<Text>()
   for (fault, hears, is_heard) in [
@@ -145,6 +147,13 @@ pub fn Wiring.departure_lines(self, leaver: Int, groups: [List<Int>]) -> List<Te
     if peers.size > 0 { faults.push("{name} {fault} {listed(peers, "or")}") }
   }
 
+  first_line = "{name} leaves: {faults.join("; ")}."
+  if not @reaches(proposer, leaver, members) {
+    return [first_line, "{name} can't hear the vote, by any route."]
+  }
+
+  rival = groups.first_where(players => players.has(leaver)) else panic("it could stay alone")
+
   // The player who settles a tie is the longest-standing one who is in only one of the two groups.
   senior = @everyone().find_where(player => staying.has(player) != rival.has(player))
     else panic("the leaver is in only one")
@@ -155,7 +164,7 @@ pub fn Wiring.departure_lines(self, leaver: Int, groups: [List<Int>]) -> List<Te
     "The largest group with {name} has {rival.size}, and this one has {staying.size}."
   }
 
-  ["{name} leaves: {faults.join("; ")}.", comparison]
+  [first_line, comparison]
 }
 
 fn listed(players: [Int], conjunction: Str) -> Text {

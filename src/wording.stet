@@ -39,13 +39,14 @@ fn Cast.explain_host(self, plan: Plan) -> Text {
 
 fn Cast.explain_departure(self, leaver: Player, plan: Plan) -> List<Text> {
   name = @name(leaver)
-  match reason_for(leaver, plan) {
-    :no_report => ["{name} leaves: the proposer had no recent link report from {name}."]
-    :broken_links(blockers, alternative) => [
-      "{name} leaves: {@describe_faults(leaver, faults_of(leaver, blockers, plan.reports))}.",
-      "  {@compare(leaver, alternative, plan.members)}",
-    ]
+  (blockers, verdict) = match reason_for(leaver, plan) {
+    :no_report => return ["{name} leaves: the proposer had no recent link report from {name}."]
+    :broken_links(peers, alternative) => (peers, @compare(leaver, alternative, plan.members))
+    :cannot_hear_vote(peers) => (peers, "{name} can't hear the vote, by any route.")
   }
+
+  faults = faults_of(leaver, blockers, plan.reports)
+  ["{name} leaves: {@describe_faults(leaver, faults)}.", "  {verdict}"]
 }
 
 fn Cast.describe_faults(self, leaver: Player, faults: Faults) -> Text {
