@@ -118,6 +118,9 @@ pub fn Node.tick(edit self, now: Duration, edit events: List<Event>) -> Packet {
   claim @membership.says(result.gossip)
   claim @bears_out_new(events, old events)
 
+  // A plan that it doesn't take over has its own reports, and names it as the first proposer.
+  claim @proposed_only_from(@monitor.reports(now), old @membership)
+
   // It neither opens a ballot nor proposes while its reports have every pair connected.
   claim if is_supported(
     (old @membership).members(),
@@ -197,6 +200,7 @@ pub fn Node.open_ballot(edit self, now: Duration, edit events: List<Event>) {
 fn Node.campaign(edit self, reports: Reports, now: Duration, edit events: List<Event>) {
   claim is_own_step(old @membership, @membership) and @membership.remembers(old @membership)
   claim @bears_out_new(events, old events)
+  claim @proposed_only_from(reports, old @membership)
 
   plan = @best_plan(reports)
   var trouble = @trouble else Trouble { best: plan.members, best_since: now, churn_since: now }
@@ -240,6 +244,16 @@ fn Node.reset_timers(edit self) {
 fn Node.best_plan(self, reports: Reports) -> Plan {
   Plan.of(@membership.members(), @membership.election.me, reports)
     else panic("a member has its own report")
+}
+
+// Any new vote since `before` is for an earlier vote's plan, or this console's own from `reports`.
+pub spec fn Node.proposed_only_from(self, reports: Reports, before: Membership) -> Bool {
+  if @membership.election.own().vote is some(vote) and vote != before.election.own().vote {
+    match before.election.latest_vote() {
+      some(earlier) => vote.plan == earlier.plan
+      none => vote.plan.proposer == before.election.me and vote.plan.reports == reports
+    }
+  }
 }
 
 // Each ratification that has been added to `events` is in this console's history.
