@@ -36,6 +36,9 @@ test "a scenario that can't be used is refused" with scenarios {
     expect run_command("binary") == refusal("the scenario isn't UTF-8")
     expect run_command("-", input: "players Ann\nhost Bo")
       == refusal("line 2: no player is named `Bo`")
+    expect run_command("-", input: "players Ann Bo\nrun 5s#short\n") == refusal(
+      "line 2: expected a time in whole milliseconds, such as 250ms or 1.5s, and not `5s#short`"
+    )
     expect run_command("").exit_code == 2
   })
 }

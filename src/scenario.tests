@@ -71,3 +71,7 @@ test "a time can't be negative, lack a unit, or split a millisecond" {
   expect mistake_in("players A\nrun {word}")
     == "2: expected a time in whole milliseconds, such as 250ms or 1.5s, and not `{word}`"
 }
+
+test "a gamertag is kept whole, and so are the players after it" {
+  expect parse("players Ann#12 Bo").names == ["Ann#12", "Bo"]
+}

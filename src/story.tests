@@ -163,6 +163,38 @@ test "a group can hear the vote through players who are about to leave" {
     """
 }
 
+test "two gamertags that differ after the # are two players" {
+  story = told("players Ann#12 Ann#34 Bo\nhost Ann#34\nat 2s cut Ann#12 - Ann#34\nrun 10s\n")
+  expect story == """
+      0.000s  Session 1: Ann#12, Ann#34 and Bo. Host: Ann#34.
+      2.000s  * cut Ann#12 - Ann#34
+      4.981s  Ann#34 opens ballot Ann#34-1 for session 2.
+      5.027s  Ann#12 opens ballot Ann#12-1 for session 2.
+      5.181s  Ann#34 proposes session 2, without Ann#34.
+      5.201s  Session 2 is ratified: Bo counts 2 of 3 votes in ballot Ann#34-1.
+                Voted: Ann#34 and Bo.
+                Staying: Ann#12 and Bo.
+                Host: Ann#12, whose worst round trip is 40ms. Bo's is the same, but Ann#12 joined first.
+                Ann#34 leaves: Ann#34 has no link with Ann#12.
+                  A group with Ann#34 is just as large, but the tie goes to Ann#12, who joined earlier.
+      5.309s  Ann#34 finds out from Bo, and leaves.
+     10.000s  The run ends.
+                Ann#12 and Bo: playing in session 2, hosted by Ann#12.
+                Ann#34: left.
+
+    """
+}
+
+test "a comment begins at the start of a line, or after white space" {
+  story = told("#a quiet game\n  # of two\nplayers Ann#12 C# #Cy Dee\nrun 5s\t# short\n")
+  expect story == """
+      0.000s  Session 1: Ann#12 and C#. Host: Ann#12.
+      5.000s  The run ends.
+                Ann#12 and C#: playing in session 1, hosted by Ann#12.
+
+    """
+}
+
 // No run does this, so two runs that went different ways are spliced together.
 test "a second, different ratification of one session would be shown" {
   script = scenario.parse("players Ann Bo Cy\ncut Bo - Cy\nrun 5s")
