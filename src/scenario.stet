@@ -33,6 +33,11 @@ type Draft {
 }
 
 pub fn parse(text: Str) -> Scenario {
+  // The players are just the names on the `players` line, as they're written.
+  claim if succeeds {
+    every line in text.lines() { is_true_to(result.names, line) }
+  }
+
   var draft = Draft {}
   for index, line in text.lines() {
     words = line.cut('#').0.words().list()
@@ -150,3 +155,13 @@ fn parse_percent(word: Str) -> Percent {
 }
 
 fn reject(take message: Text) -> never { fail Problem { message } }
+
+// If this is a `players` line, `names` are its other words, up to the first that begins a comment.
+spec fn is_true_to(names: [Text], line: Str) -> Bool {
+  words = line.words().list()
+  if words.size > 0 and words[0] == "players" {
+    names.size < words.size
+      and every at, name in names { name == words[at + 1] and not name.starts_with("#") }
+      and (names.size + 1 == words.size or words[names.size + 1].starts_with("#"))
+  }
+}

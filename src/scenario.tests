@@ -1,3 +1,4 @@
+import random
 import ./helpers { group_of }
 
 test "a scenario with every kind of line" {
@@ -74,4 +75,38 @@ test "a time can't be negative, lack a unit, or split a millisecond" {
 
 test "a gamertag is kept whole, and so are the players after it" {
   expect parse("players Ann#12 Bo").names == ["Ann#12", "Bo"]
+}
+
+// With few characters, a `#` often comes at the start, middle or end of a word.
+test "the players are the words before any comment, or the line is refused" (seed: u32) {
+  var rng = random.new(seed), line = "players"
+  var names = List<Text>(), is_comment = false
+  for _ in 0..rng.between(1, 9) {
+    pieces = List.filled_by(rng.between(1, 4), _ => ["#", "Ann", "é", "12", "_", ";"][rng.below(6)])
+    line += "{[" ", "\t", "  "][rng.below(3)]}{pieces.join("")}"
+    if pieces[0] == "#" { is_comment = true }
+    if not is_comment { names.push(pieces.join("")) }
+  }
+
+  if 1 <= names.size <= 8 and Set.of(names).size == names.size {
+    expect parse(line).names == names
+  } else {
+    expect parse(line) fails Mistake { line: 1, .. }
+  }
+}
+
+test "on every kind of line, a # is part of the word that it touches" {
+  line = each(
+    "host B#2",
+    "run 5s",
+    "cut A#1 - B#2",
+    "at 1s heal * > A#1,B#2",
+    "delay A#1 - * 5ms",
+    "jitter A#1 - * 5ms",
+    "loss A#1 - * 5%",
+    "propose A#1,B#2",
+  )
+  text = "players A#1 B#2\n{line}"
+  expect parse("{text} #note") == parse(text)
+  expect mistake_in("{text}#note").ends_with("#note`")
 }
