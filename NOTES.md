@@ -51,5 +51,7 @@
   on the ratified sessions.
 - Reports can lag on slow links, so a reason may name only one direction of a link that's cut both
   ways.
-- `#` begins a comment even inside a word, so `players Ann#12 Bo` has just one player, Ann.
+- Only ASCII white space separates words or comes before a comment. A no-break space is part of its
+  word.
+- Names that only look alike are different players, and a run can be of any length.
 - `heal` only undoes `cut`. No step affects the packets that are already on their way.

@@ -40,7 +40,9 @@ pub fn parse(text: Str) -> Scenario {
 
   var draft = Draft {}
   for index, line in text.lines() {
-    words = line.cut('#').0.words().list()
+    invariant every done in text.lines()[..index] { is_true_to(draft.names, done) }
+
+    words = words_before_comment(line)
     if words.is_empty() { continue }
     draft.add_line(words) catch e { fail Mistake { line: index + 1, message: e.message } }
   }
@@ -54,7 +56,25 @@ pub fn parse(text: Str) -> Scenario {
   Scenario { names: draft.names, host: draft.host else 0, steps, length }
 }
 
+// A `#` only begins a comment at the start of a word, so a name such as Ann#12 is kept whole.
+fn words_before_comment(line: Str) -> List<Str> {
+  var words = line.words().list()
+  if words.find_where(word => word.starts_with("#")) is some(comment) { words.truncate(comment) }
+  words
+}
+
 fn Draft.add_line(edit self, words: [Str]) {
+  claim if succeeds {
+    if words[0] == "players" {
+      (old @names).is_empty()
+        and 0 < @names.size
+        and @names.size == words.size - 1
+        and every at, name in @names { name == words[at + 1] }
+    } else {
+      @names == old @names
+    }
+  }
+
   if words[0] == "players" { return @set_players(words[1..]) }
   if @names.is_empty() { reject("the `players` line has to come first") }
   match words {
@@ -160,7 +180,7 @@ fn reject(take message: Text) -> never { fail Problem { message } }
 spec fn is_true_to(names: [Text], line: Str) -> Bool {
   words = line.words().list()
   if words.size > 0 and words[0] == "players" {
-    names.size < words.size
+    0 < names.size < words.size
       and every at, name in names { name == words[at + 1] and not name.starts_with("#") }
       and (names.size + 1 == words.size or words[names.size + 1].starts_with("#"))
   }
