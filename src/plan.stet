@@ -51,9 +51,7 @@ pub fn Plan.of(previous: Group, proposer: Player, reports: Reports) -> Plan? {
       }
     }
 
-    prove every player: Player { audience.has(player) == previous.has(player) }
     group.whole_outranks_part(previous, audience)
-    group.whole_outranks_part(audience, previous)
   }
 
   members = best_group(audience, reports)
