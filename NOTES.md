@@ -1,22 +1,36 @@
 # Notes
 
 ## Open questions about the spec
-- **Whose report says that the vote gets across a link?** We go by the listener's alone, since the
-  speaker only knows at second hand, and not at all on a one-way link. So a member with no recent
-  report isn't a route, even if others still report links to it. It only matters while reports lag.
+- **What's told of an asker that's admitted and removed before it hears of either?** It never takes
+  its seat, so it gets no `finds out` line. Both sessions are still explained.
+- **Should the refusal of an unknown step list `join`?** It doesn't, since a scenario with neither
+  `guests` nor `join` has to print exactly what it did.
 
 ## Rules that must always hold
 1. One session number never has two different rosters or hosts, on any console.
-2. Nobody is removed until more than half of the old session has voted for that group and host.
-3. Everyone who stays can hear the vote, and every pair of them connects both ways, by the agreed
-   reports.
-4. No larger group of such players could have stayed, and a tie favors the longer-standing players.
+2. Nobody is removed or gets a seat until more than half of the old session has voted for that group
+   and host.
+3. Everyone who stays can hear the vote, and every pair in the new group connects both ways, by the
+   agreed reports.
+4. No larger group of such old members could have stayed, and a tie favors the longer-standing
+   players. So no plan removes a member to make room for askers.
 5. Nobody in the group has a lower worst-case delay than its host.
-6. Nobody is removed from a session whose links have all kept working. When links stay broken and
-   a majority can still pass messages around, the session moves on.
+6. Nobody, not even a newcomer, is removed from a session whose links have all kept working. When
+   links stay broken and a majority can still pass messages around, the session moves on.
 7. Everyone who is removed gets a reason, which is true of the agreed reports.
+8. Only ready askers join, and no larger set of them could have.
+9. An asker never votes, proposes, counts toward a majority, or carries members' reports or votes.
 
 ## Other rules
+- Each hop of a route goes by the listener's report alone. So a member with no recent report isn't a
+  route, even if others still report links to it.
+- Whoever joins or comes back stands behind everyone who stayed. Askers, and those who join
+  together, rank in the order of the `players` and `guests` lines.
+- An asker is ready once the proposer's reports have shown it connected with each player who stays
+  for 3s on end. That can include time before it was removed, but it's never ready before it asks.
+- A plan that removes nobody waits until some asker has been ready for 2s. One that removes somebody
+  waits by the members' links alone, and takes in whoever is ready.
+- A guest listens before it asks, so it may know of later sessions than the first.
 - A leaver who has a report and can't hear the vote is told so, in place of the comparison of groups,
   even if it would have left anyway. Its broken links are still named first.
 - Of two equally large groups, the one wins that has the longest-standing player who is in only one
@@ -24,9 +38,9 @@
 - A delay is the slower of a pair's two round trips. A tie for host goes to the longer-standing
   player.
 - The new group may be a minority of the old one, down to one player.
-- The host only changes when somebody leaves, and nobody joins or comes back.
+- The host only changes when somebody leaves or joins.
 - A plan that has a vote may be finished much later, on its old reports, even if the links have
-  healed. The output shows when it was first proposed.
+  healed, or an asker that it admits has been cut off. The output shows when it was first proposed.
 - Without a majority, as in an even split or a broken pair, nobody is removed and the session waits.
   A console's majority has to both hear it and be heard by it, by any route.
 - A player whose report hasn't been renewed for 1s, by any route, can't be in the new group.
@@ -46,9 +60,9 @@
   Whoever's link is down at that moment can be removed, even if it's only down for 2s. Heavy loss
   does the same: eight players usually lose somebody within a minute at 70%, but not at 60%.
 - A ballot gets 2s before a console outbids it, and 2s more for each that the console has opened.
-- `propose` opens a ballot, but its plan still waits until somebody has had to leave for 2s.
-- A player who is about to be removed votes, and may be the proposer. One who has left only passes
-  on the ratified sessions.
+- `propose` opens a ballot, but its plan still waits as any other does.
+- A player who is about to be removed votes, and may be the proposer. One who has left, and isn't
+  asking, only passes on the ratified sessions.
 - Reports can lag on slow links, so a reason may name only one direction of a link that's cut both
   ways.
 - Only ASCII white space separates words or comes before a comment. A no-break space is part of its
