@@ -77,7 +77,8 @@ fn after(console: Membership, action: Action, states: [Membership]) -> Membershi
   match action {
     :hear(state) => next.hear(states[state % states.size].gossip())
     :open_ballot => next.open_ballot()
-    :propose(reports) => if Plan.of(next.members(), next.election.me, reports) is some(plan) {
+    :propose(reports) => if Plan.of(next.members(), next.standing(), next.election.me, reports)
+        is some(plan) {
       _ = next.propose(plan)
     }
     :count_votes => next.count_votes()

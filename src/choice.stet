@@ -1,5 +1,5 @@
 // Chooses who stays, from a set of link reports.
-import ./group { Group, Player, max_players }
+import ./group { Group, Player, Standing, max_players }
 import ./links { Reports }
 
 // Every member of `group` comes from `pool`, has reported, and reports a two-way link to each of
@@ -16,10 +16,10 @@ pub spec fn is_supported(group: Group, pool: Group, reports: Reports) -> Bool {
 
 // Returns the largest group within `pool` in which every pair connects both ways. A tie goes to the
 // longer-standing players. It's empty only if nobody in the pool has reported.
-pub fn best_group(pool: Group, reports: Reports) -> Group {
+pub fn best_group(pool: Group, reports: Reports, standing: Standing) -> Group {
   claim is_supported(result, pool, reports)
   claim every other: Group {
-    if is_supported(other, pool, reports) { not other.outranks(result) }
+    if is_supported(other, pool, reports) { not other.outranks(result, standing) }
   }
 
   // Nobody is left out of a pool in which every pair connects.
@@ -28,7 +28,7 @@ pub fn best_group(pool: Group, reports: Reports) -> Group {
   // That's the usual case, on nearly every tick.
   if can_stay(pool, pool, reports) {
     prove every other: Group {
-      if is_supported(other, pool, reports) { not other.outranks(pool) }
+      if is_supported(other, pool, reports) { not other.outranks(pool, standing) }
     } by {
       // Any other group that could stay is a part of the pool.
       group.whole_outranks_part(pool, other)
@@ -42,11 +42,15 @@ pub fn best_group(pool: Group, reports: Reports) -> Group {
   var best = Group { bits: 0 }
   for bits in reverse 0..256 {
     invariant every other: Group {
-      if other.bits >= bits and is_supported(other, pool, reports) { not other.outranks(best) }
+      if other.bits >= bits and is_supported(other, pool, reports) {
+        not other.outranks(best, standing)
+      }
     }
 
     candidate = Group { bits: u8(bits) }
-    if candidate.outranks(best) and can_stay(candidate, pool, reports) { best = candidate }
+    if candidate.outranks(best, standing) and can_stay(candidate, pool, reports) {
+      best = candidate
+    }
   }
 
   best

@@ -1,6 +1,6 @@
 // Works out why a player has to leave, from nothing but the reports in the ratified plan.
 import ./choice { best_group, is_supported }
-import ./group { Group, Player, max_players }
+import ./group { Group, Player, Standing, max_players }
 import ./links { Reports }
 import ./plan { Plan }
 
@@ -31,7 +31,7 @@ pub fn reason_for(leaver: Player, plan: Plan) -> Reason {
       and is_supported(alternative, plan.audience, plan.reports)
       and every other: Group {
         if other.has(leaver) and is_supported(other, plan.previous, plan.reports) {
-          not other.outranks(alternative)
+          not other.outranks(alternative, plan.standing)
         }
       }
   }
@@ -43,9 +43,9 @@ pub fn reason_for(leaver: Player, plan: Plan) -> Reason {
   )
   blockers = Group.matching(player => plan.members.has(player) and not reachable.has(player))
   if not plan.audience.has(leaver) { return :cannot_hear_vote(blockers) }
-  alternative = best_group(reachable, reports)
-  proof best_group_has_no_room(plan.members, leaver, plan.audience, reports)
-  proof best_group_has_no_room(alternative, leaver, reachable, reports)
+  alternative = best_group(reachable, reports, plan.standing)
+  proof best_group_has_no_room(plan.members, leaver, plan.audience, reports, plan.standing)
+  proof best_group_has_no_room(alternative, leaver, reachable, reports, plan.standing)
   :broken_links(blockers, alternative)
 }
 
@@ -102,10 +102,16 @@ fn is_unheard(speaker: Player, listener: Player, reports: Reports) -> Bool {
 }
 
 // A player who connects with all of the best group is in it, or else adding it would be better.
-proof fn best_group_has_no_room(best: Group, player: Player, pool: Group, reports: Reports) {
+proof fn best_group_has_no_room(
+  best: Group,
+  player: Player,
+  pool: Group,
+  reports: Reports,
+  standing: Standing,
+) {
   require is_supported(best, pool, reports), pool.has(player), reports.has_report_from(player)
   require every other: Group {
-    if is_supported(other, pool, reports) { not other.outranks(best) }
+    if is_supported(other, pool, reports) { not other.outranks(best, standing) }
   }
 
   claim best.has(player)

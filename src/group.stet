@@ -1,12 +1,11 @@
-// Players, and sets of them.
+// Players, sets of them, and their standing.
 
 pub const max_players = 8
 
-// Players are numbered in the order that they joined, so player 0 is the longest-standing.
+// Players are numbered in the order that the scenario names them.
 pub type Player = Int where 0 <= it < max_players
 
-// Player 0 is the highest bit. So of two groups, the one with the greater `bits` has the
-// longest-standing player who is in only one of them.
+// Player 0 is the highest bit.
 pub data Group { bits: u8 }
 
 pub fn Group.has(self, player: Player) -> Bool { @bits & bit(player) != 0 }
@@ -33,7 +32,7 @@ pub fn Group.matching(is_in: pure fn(Player) -> Bool) -> Group {
   Group { bits }
 }
 
-// Returns the members, with the longest-standing first.
+// Returns the members in the order of their numbers, whatever their standing.
 pub fn Group.players(self) -> List<Player> {
   claim result == range_list(0, max_players).filter(player => @has(player))
 
@@ -60,31 +59,76 @@ pub proof fn majorities_overlap(a: Group, b: Group, whole: Group) {
   claim any player in 0..max_players { a.has(player) and b.has(player) }
 }
 
-// Whether this group should stay in preference to `other`.
-pub fn Group.outranks(self, other: Group) -> Bool {
+// Who joined before whom. Those who joined together share a cohort, and rank by their numbers.
+pub data Standing { cohorts: [Int; max_players] = [0; max_players] }
+
+pub fn Standing.is_ahead(self, player: Player, other: Player) -> Bool {
+  @cohorts[player] < @cohorts[other] or (@cohorts[player] == @cohorts[other] and player < other)
+}
+
+pub fn Standing.after_joining(self, newcomers: Group) -> Standing {
+  // Newcomers stand behind everyone else, whatever standing they once had.
+  claim every a: Player, b: Player {
+    result.is_ahead(a, b) == match (newcomers.has(a), newcomers.has(b)) {
+      (false, false) => @is_ahead(a, b)
+      (false, true) => true
+      (true, false) => false
+      (true, true) => a < b
+    }
+  }
+
+  last = @cohorts.max() else panic("every player has a cohort")
+  var next = self
+  for player in 0..max_players {
+    if newcomers.has(player) { next.cohorts[player] = last + 1 }
+  }
+
+  next
+}
+
+pub fn Standing.most_senior(self, group: Group) -> Player? {
+  claim match result {
+    some(senior) => group.has(senior) and every other: Player {
+      if group.has(other) { not @is_ahead(other, senior) }
+    }
+    none => every player: Player { not group.has(player) }
+  }
+
+  var senior: Player? = none
+  for player in 0..max_players {
+    if not group.has(player) or (senior is some(known) and @is_ahead(known, player)) { continue }
+    senior = player
+  }
+
+  senior
+}
+
+// Whether this group should be chosen in preference to `other`.
+pub fn Group.outranks(self, other: Group, standing: Standing) -> Bool {
   claim if @size() != other.size() { result == (@size() > other.size()) }
 
   // A tie goes to the group with the longest-standing player who is in only one of them.
   claim if @size() == other.size() {
     result == any player in 0..max_players {
-      @has(player)
-        and not other.has(player)
-        and every older in 0..max_players { older >= player or @has(older) == other.has(older) }
+      @has(player) and not other.has(player) and every older in 0..max_players {
+        if standing.is_ahead(older, player) { @has(older) == other.has(older) }
+      }
     }
   }
 
-  if @size() != other.size() { @size() > other.size() } else { @bits > other.bits }
+  if @size() != other.size() { return @size() > other.size() }
+  standing.most_senior(Group { bits: @bits ^ other.bits }) is some(senior) and @has(senior)
 }
 
 pub proof fn whole_outranks_part(whole: Group, some_of: Group) {
   claim if every player: Player { whole.has(player) or not some_of.has(player) } {
-    some_of == whole or whole.outranks(some_of)
+    some_of == whole or whole.size() > some_of.size()
   }
 }
 
 pub spec fn Group.plus(self, player: Player) -> Group {
   claim every other: Player { result.has(other) == (other == player or @has(other)) }
-  claim @has(player) or result.outranks(self)
+  claim @has(player) or result.size() > @size()
 
   Group { bits: @bits | bit(player) }
 }

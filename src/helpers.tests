@@ -1,6 +1,6 @@
 // Helpers that several modules' tests share.
 import random
-import ./group { Group, Player, max_players }
+import ./group { Group, Player, Standing, max_players }
 import ./links { Link, Report, Reports }
 import ./plan { Plan }
 
@@ -43,20 +43,30 @@ pub fn random_reports(seed: u32) -> Reports {
   reports
 }
 
+// Few cohorts are used, so that some players joined together.
+pub fn random_standing(seed: u32) -> Standing {
+  var rng = random.stream(seed, 1), standing = Standing {}
+  for edit cohort in standing.cohorts { cohort = rng.below(3) }
+  standing
+}
+
+// The standing once these players have come back together.
+pub fn rejoined(players: [Int]) -> Standing { Standing {}.after_joining(group_of(players)) }
+
 // Returns a plan for `previous` to go on without `leaver`.
 pub fn plan_without(leaver: Player, previous: Group) -> Plan {
   var reports = reports_without([])
   reports.by_player[leaver] = none
-  first_reporters_plan(previous, reports)
+  first_reporters_plan(previous, reports, Standing {})
 }
 
-pub fn plan_for(count: Int, reports: Reports) -> Plan {
-  first_reporters_plan(first_players(count), reports)
+pub fn plan_for(count: Int, reports: Reports, standing: Standing = Standing {}) -> Plan {
+  first_reporters_plan(first_players(count), reports, standing)
 }
 
-fn first_reporters_plan(previous: Group, reports: Reports) -> Plan {
+fn first_reporters_plan(previous: Group, reports: Reports, standing: Standing) -> Plan {
   proposer = previous.players().first_where(player => reports.has_report_from(player))
     else panic("somebody has reported")
 
-  Plan.of(previous, proposer, reports) else panic("the proposer has reported")
+  Plan.of(previous, standing, proposer, reports) else panic("the proposer has reported")
 }

@@ -1,7 +1,7 @@
 // One console's record of the sessions so far, and its part in electing the next. Each session's
 // members are the electorate for its successor. Nothing here depends on time.
 import ./election { Ballot, Election, Ratification, Stances }
-import ./group { Group, Player }
+import ./group { Group, Player, Standing }
 import ./plan { Plan }
 
 // The founders play session 1, and `history[n]` ended session n + 1 and began session n + 2.
@@ -17,6 +17,10 @@ pub fn Membership.new(me: Player, founders: Group) -> Membership {
 pub fn Membership.session(self) -> Int { @history.size + 1 }
 pub fn Membership.members(self) -> Group { @election.electorate }
 pub fn Membership.is_member(self) -> Bool { @members().has(@election.me) }
+
+pub fn Membership.standing(self) -> Standing {
+  @history.last()?.vote.plan.standing else Standing {}
+}
 
 pub fn Membership.gossip(self) -> Gossip {
   Gossip { history: @history, stances: @election.stances }

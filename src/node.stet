@@ -242,7 +242,7 @@ fn Node.reset_timers(edit self) {
 }
 
 fn Node.best_plan(self, reports: Reports) -> Plan {
-  Plan.of(@membership.members(), @membership.election.me, reports)
+  Plan.of(@membership.members(), @membership.standing(), @membership.election.me, reports)
     else panic("a member has its own report")
 }
 

@@ -1,11 +1,12 @@
 // A proposal for the next session: who stays, who hosts, and the reports that justify both.
 import ./choice { best_group, is_supported }
-import ./group { Group, Player, max_players }
+import ./group { Group, Player, Standing, max_players }
 import ./links { Reports }
 
 // Only this module can make a Plan, so its claims hold for whatever the consoles ratify.
 pub type Plan {
   pub readonly previous: Group,
+  pub readonly standing: Standing,  // As it was in the old session.
   pub readonly proposer: Player,  // The first one. Whoever takes the plan over leaves it as it is.
   pub readonly reports: Reports,
   pub readonly audience: Group,  // The old members who can hear the vote.
@@ -25,18 +26,21 @@ pub type Plan {
   // Every pair connects both ways, and no such group in the audience is larger or wins the tie.
   claim is_supported(@members, @previous, @reports)
   claim every other: Group {
-    if is_supported(other, @audience, @reports) { not other.outranks(@members) }
+    if is_supported(other, @audience, @reports) { not other.outranks(@members, @standing) }
   }
 
   // Nobody leaves a session in which every pair connects.
   claim if is_supported(@previous, @previous, @reports) { @members == @previous }
 
-  claim is_best_host(@host, @members, @reports)
+  claim is_best_host(@host, @members, @reports, @standing)
 
 // Returns none unless `proposer` is in `previous` and has reported.
-pub fn Plan.of(previous: Group, proposer: Player, reports: Reports) -> Plan? {
+pub fn Plan.of(previous: Group, standing: Standing, proposer: Player, reports: Reports) -> Plan? {
   claim if result is some(plan) {
-    plan.previous == previous and plan.proposer == proposer and plan.reports == reports
+    plan.previous == previous
+      and plan.standing == standing
+      and plan.proposer == proposer
+      and plan.reports == reports
   }
 
   claim (result is not none) == (previous.has(proposer) and reports.has_report_from(proposer))
@@ -54,13 +58,13 @@ pub fn Plan.of(previous: Group, proposer: Player, reports: Reports) -> Plan? {
     group.whole_outranks_part(previous, audience)
   }
 
-  members = best_group(audience, reports)
+  members = best_group(audience, reports, standing)
   prove is_supported(Group { bits: 0 }.plus(proposer), audience, reports)
-  host = try best_host(members, reports)
-  Plan { previous, proposer, reports, audience, members, host }
+  host = try best_host(members, members, reports, standing)
+  Plan { previous, standing, proposer, reports, audience, members, host }
 }
 
-// Returns those who have to leave, with the longest-standing first.
+// Returns those who have to leave, in the order of their numbers.
 pub fn Plan.leavers(self) -> List<Player> {
   claim every player: Player {
     result.has(player) == (@previous.has(player) and not @members.has(player))
@@ -88,21 +92,23 @@ pub fn worst_delay(player: Player, group: Group, reports: Reports) -> Duration {
 
 // The host is a member. Every other member has a higher worst-case delay, or has the same and
 // joined later.
-pub spec fn is_best_host(host: Player, group: Group, reports: Reports) -> Bool {
+pub spec fn is_best_host(host: Player, group: Group, reports: Reports, standing: Standing) -> Bool {
   lowest = worst_delay(host, group, reports)
   group.has(host) and every other in 0..max_players {
     if group.has(other) {
       worst = worst_delay(other, group, reports)
-      lowest < worst or (lowest == worst and host <= other)
+      lowest < worst or (lowest == worst and not standing.is_ahead(other, host))
     }
   }
 }
 
-fn best_host(group: Group, reports: Reports) -> Player? {
+// Returns the one of `candidates` who should host `group`.
+pub fn best_host(candidates: Group, group: Group, reports: Reports, standing: Standing) -> Player? {
   claim match result {
-    some(host) => is_best_host(host, group, reports)
-    none => every player in 0..max_players { not group.has(player) }
+    some(host) => candidates != group or is_best_host(host, group, reports, standing)
+    none => every player in 0..max_players { not candidates.has(player) }
   }
 
-  group.players().min_by(player => worst_delay(player, group, reports))
+  candidates.players()
+    .min_by(player => (worst_delay(player, group, reports), standing.cohorts[player]))
 }

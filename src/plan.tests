@@ -1,4 +1,6 @@
-import ./helpers { first_players, group_of, plan_for, random_reports, reports_without, set_link }
+import ./helpers {
+  first_players, group_of, plan_for, random_reports, random_standing, reports_without, set_link,
+}
 
 test "a tie for host goes to the longest-standing member" {
   plan = plan_for(4, reports_without([(0, 2), (0, 3)]))
@@ -35,13 +37,14 @@ test "the slower of a pair's two measurements counts" {
 }
 
 test "there's no plan without a report" {
-  expect Plan.of(first_players(8), 0, Reports { by_player: [none; max_players] }) is none
+  expect Plan.of(first_players(8), Standing {}, 0, Reports { by_player: [none; max_players] })
+    is none
 }
 
 test "only a member who has reported can propose" {
   var reports = reports_without([])
   reports.by_player[0] = none
-  expect Plan.of(first_players(3), each(0, 3), reports) is none
+  expect Plan.of(first_players(3), Standing {}, each(0, 3), reports) is none
 }
 
 // Players 0 and 1 connect, and only hear 2. That hears 3, which hears 4.
@@ -56,8 +59,9 @@ fn chain_of_relays() -> Reports {
 }
 
 test "the vote is heard through any number of leavers, but not through an outsider" {
-  expect Plan.of(first_players(5), 4, chain_of_relays())?.members == group_of([0, 1])
-  expect Plan.of(group_of([0, 1, 2, 4]), 4, chain_of_relays())?.members == group_of([4])
+  expect Plan.of(first_players(5), Standing {}, 4, chain_of_relays())?.members == group_of([0, 1])
+  expect Plan.of(group_of([0, 1, 2, 4]), Standing {}, 4, chain_of_relays())?.members
+    == group_of([4])
 }
 
 test "each hop of a route needs its listener's report, whatever the speaker says" {
@@ -69,7 +73,7 @@ test "each hop of a route needs its listener's report, whatever the speaker says
     reports.by_player[3] = none
   }
 
-  expect Plan.of(first_players(5), 4, reports)?.members == group_of([4])
+  expect Plan.of(first_players(5), Standing {}, 4, reports)?.members == group_of([4])
 }
 
 fn measured(reports: Reports, a: Player, b: Player) -> Duration {
@@ -82,11 +86,13 @@ fn measured(reports: Reports, a: Player, b: Player) -> Duration {
 
 test "the host matches a plain model" (seed: u32) {
   reports = random_reports(seed)
-  plan = plan_for(8, reports)
+  standing = each(Standing {}, random_standing(seed))
+  plan = plan_for(8, reports, standing)
   members = plan.members.players()
   ranking = members.map(a => {
-    (members.flat_map(b => [measured(reports, a, b), measured(reports, b, a)]).max() else 0s, a)
+    delays = members.flat_map(b => [measured(reports, a, b), measured(reports, b, a)])
+    (delays.max() else 0s, standing.cohorts[a], a)
   })
 
-  expect plan.host == ranking.sorted()[0].1
+  expect plan.host == ranking.sorted()[0].2
 }

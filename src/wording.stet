@@ -1,7 +1,7 @@
 // Puts a ratified plan into words: who stays, why the host was picked, and why each player leaves.
 import ./departure { Faults, faults_of, reason_for }
 import ./group { Group, Player }
-import ./plan { Plan, worst_delay }
+import ./plan { Plan, best_host, worst_delay }
 
 // The players' names.
 pub data Cast { names: [Text] }
@@ -22,8 +22,8 @@ pub fn Cast.explain(self, plan: Plan) -> List<Text> {
 }
 
 fn Cast.explain_host(self, plan: Plan) -> Text {
-  others = plan.members.players().filter(member => member != plan.host)
-  runner_up = others.min_by(member => worst_delay(member, plan.members, plan.reports))
+  others = Group.matching(player => plan.members.has(player) and player != plan.host)
+  runner_up = best_host(others, plan.members, plan.reports, plan.standing)
     else return "Host: {@name(plan.host)}, who is alone."
 
   best = worst_delay(plan.host, plan.members, plan.reports)
@@ -41,7 +41,7 @@ fn Cast.explain_departure(self, leaver: Player, plan: Plan) -> List<Text> {
   name = @name(leaver)
   (blockers, verdict) = match reason_for(leaver, plan) {
     :no_report => return ["{name} leaves: the proposer had no recent link report from {name}."]
-    :broken_links(peers, alternative) => (peers, @compare(leaver, alternative, plan.members))
+    :broken_links(peers, alternative) => (peers, @compare(leaver, alternative, plan))
     :cannot_hear_vote(peers) => (peers, "{name} can't hear the vote, by any route.")
   }
 
@@ -64,14 +64,15 @@ fn Cast.describe_faults(self, leaver: Player, faults: Faults) -> Text {
   clauses.join("; ")
 }
 
-fn Cast.compare(self, leaver: Player, alternative: Group, members: Group) -> Text {
+fn Cast.compare(self, leaver: Player, alternative: Group, plan: Plan) -> Text {
   name = @name(leaver)
   size = alternative.size()
-  if size < members.size() {
-    return "The largest group with {name} has {size}, and this one has {members.size()}."
+  if size < plan.members.size() {
+    return "The largest group with {name} has {size}, and this one has {plan.members.size()}."
   }
 
-  senior = members.players().first_where(member => not alternative.has(member))
+  displaced = Group.matching(player => plan.members.has(player) and not alternative.has(player))
+  senior = plan.standing.most_senior(displaced)
     else panic("two groups of one size that differ each have a player of their own")
 
   "A group with {name} is just as large, but the tie goes to {@name(senior)}, who joined earlier."

@@ -1,4 +1,4 @@
-import ./helpers { first_players, plan_for, plan_without, reports_without, set_link }
+import ./helpers { first_players, plan_for, plan_without, rejoined, reports_without, set_link }
 
 const names: List<Text> = ["Ann", "Bo", "Cy", "Dee", "Eli"]
 
@@ -33,5 +33,14 @@ test "a missing report, and a group of one" {
     "Staying: Bo.",
     "Host: Bo, who is alone.",
     "Ann leaves: the proposer had no recent link report from Ann.",
+  ]
+}
+
+test "ties go by standing, but names are listed in the scenario's order" {
+  expect explained(plan_for(5, reports_without([(0, 4)]), rejoined([0, 1]))) == [
+    "Staying: Bo, Cy, Dee and Eli.",
+    "Host: Cy, whose worst round trip is 40ms. Dee's is the same, but Cy joined first.",
+    "Ann leaves: Ann has no link with Eli.",
+    "  A group with Ann is just as large, but the tie goes to Eli, who joined earlier.",
   ]
 }
