@@ -1,5 +1,5 @@
 // Chooses who stays, from a set of link reports.
-import ./group { Group, Player, Standing, max_players }
+import ./group { Group, Player, Standing, max_players, nobody }
 import ./links { Reports }
 
 // Every member of `group` comes from `pool`, has reported, and reports a two-way link to each of
@@ -39,7 +39,7 @@ pub fn best_group(pool: Group, reports: Reports, standing: Standing) -> Group {
 
   // Eight players have only 256 subsets, so try them all. Starting from the full one means that
   // most of the rest are outranked before their links are looked at.
-  var best = Group { bits: 0 }
+  var best = nobody
   for bits in reverse 0..256 {
     invariant every other: Group {
       if other.bits >= bits and is_supported(other, pool, reports) {

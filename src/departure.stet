@@ -22,7 +22,7 @@ pub fn reason_for(leaver: Player, plan: Plan) -> Reason {
   claim if result is :broken_links(blockers, _) | :cannot_hear_vote(blockers) {
     any player in 0..max_players { blockers.has(player) } and every player in 0..max_players {
       blockers.has(player)
-        == (plan.members.has(player) and plan.reports.delay(leaver, player) is none)
+        == (plan.staying.has(player) and plan.reports.delay(leaver, player) is none)
     }
   }
 
@@ -41,10 +41,10 @@ pub fn reason_for(leaver: Player, plan: Plan) -> Reason {
   reachable = Group.matching(
     player => plan.previous.has(player) and reports.delay(leaver, player) is not none
   )
-  blockers = Group.matching(player => plan.members.has(player) and not reachable.has(player))
+  blockers = Group.matching(player => plan.staying.has(player) and not reachable.has(player))
   if not plan.audience.has(leaver) { return :cannot_hear_vote(blockers) }
   alternative = best_group(reachable, reports, plan.standing)
-  proof best_group_has_no_room(plan.members, leaver, plan.audience, reports, plan.standing)
+  proof best_group_has_no_room(plan.staying, leaver, plan.audience, reports, plan.standing)
   proof best_group_has_no_room(alternative, leaver, reachable, reports, plan.standing)
   :broken_links(blockers, alternative)
 }

@@ -8,6 +8,8 @@ pub type Player = Int where 0 <= it < max_players
 // Player 0 is the highest bit.
 pub data Group { bits: u8 }
 
+pub const nobody = Group { bits: 0 }
+
 pub fn Group.has(self, player: Player) -> Bool { @bits & bit(player) != 0 }
 
 pub fn Group.size(self) -> Int {

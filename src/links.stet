@@ -33,6 +33,18 @@ pub fn Reports.delay(self, a: Player, b: Player) -> Duration? {
   max(there, back)
 }
 
+pub fn Reports.connects_with_all(self, player: Player, group: Group) -> Bool {
+  claim result == every peer: Player {
+    if group.has(peer) { @delay(player, peer) is not none }
+  }
+
+  for peer in 0..max_players {
+    if group.has(peer) and @delay(player, peer) is none { return false }
+  }
+
+  true
+}
+
 pub fn Reports.has_report_from(self, player: Player) -> Bool { @by_player[player] is not none }
 
 // Returns `speaker`, and the members of `pool` that its packets reach by any route among them.

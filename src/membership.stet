@@ -19,7 +19,7 @@ pub fn Membership.members(self) -> Group { @election.electorate }
 pub fn Membership.is_member(self) -> Bool { @members().has(@election.me) }
 
 pub fn Membership.standing(self) -> Standing {
-  @history.last()?.vote.plan.standing else Standing {}
+  @history.last()?.vote.plan.next_standing() else Standing {}
 }
 
 pub fn Membership.gossip(self) -> Gossip {

@@ -1,6 +1,7 @@
-// A proposal for the next session: who stays, who hosts, and the reports that justify both.
+// A proposal for the next session: who stays, who joins, who hosts, and the reports that justify
+// it.
 import ./choice { best_group, is_supported }
-import ./group { Group, Player, Standing, max_players }
+import ./group { Group, Player, Standing, max_players, nobody }
 import ./links { Reports }
 
 // Only this module can make a Plan, so its claims hold for whatever the consoles ratify.
@@ -10,6 +11,9 @@ pub type Plan {
   pub readonly proposer: Player,  // The first one. Whoever takes the plan over leaves it as it is.
   pub readonly reports: Reports,
   pub readonly audience: Group,  // The old members who can hear the vote.
+  pub readonly staying: Group,
+  pub readonly ready: Group,  // The askers who were weighed.
+  pub readonly joining: Group,
   pub readonly members: Group,
   pub readonly host: Player,
 }
@@ -20,25 +24,40 @@ pub type Plan {
 
   // Everyone who stays can hear the vote.
   claim every player: Player {
-    if @members.has(player) { @reports.reaches(@proposer, player, @previous) }
+    if @staying.has(player) { @reports.reaches(@proposer, player, @previous) }
   }
 
   // Every pair connects both ways, and no such group in the audience is larger or wins the tie.
-  claim is_supported(@members, @previous, @reports)
+  // Askers don't come into it, so nobody leaves to make room for them.
+  claim is_supported(@staying, @previous, @reports)
   claim every other: Group {
-    if is_supported(other, @audience, @reports) { not other.outranks(@members, @standing) }
+    if is_supported(other, @audience, @reports) { not other.outranks(@staying, @standing) }
   }
 
   // Nobody leaves a session in which every pair connects.
-  claim if is_supported(@previous, @previous, @reports) { @members == @previous }
+  claim if is_supported(@previous, @previous, @reports) { @staying == @previous }
 
-  claim is_best_host(@host, @members, @reports, @standing)
+  // The new group is those who stay and some ready askers, and every pair in it connects.
+  claim every player: Player {
+    @members.has(player) == (@staying.has(player) or @joining.has(player))
+  }
 
-// Returns none unless `proposer` is in `previous` and has reported.
+  claim every player: Player { not (@ready.has(player) and @previous.has(player)) }
+  claim is_supported(@joining, @ready, @reports) and is_supported(@members, @members, @reports)
+
+  // No larger set of ready askers could have joined. A tie goes by their numbers alone.
+  claim every other: Group {
+    if is_supported(other, @ready, @reports) { not other.outranks(@joining, Standing {}) }
+  }
+
+  claim is_best_host(@host, @members, @reports, @standing.after_joining(@joining))
+
+// Returns a plan that admits nobody, or none unless `proposer` is in `previous` and has reported.
 pub fn Plan.of(previous: Group, standing: Standing, proposer: Player, reports: Reports) -> Plan? {
   claim if result is some(plan) {
     plan.previous == previous
       and plan.standing == standing
+      and plan.ready == nobody
       and plan.proposer == proposer
       and plan.reports == reports
   }
@@ -58,11 +77,50 @@ pub fn Plan.of(previous: Group, standing: Standing, proposer: Player, reports: R
     group.whole_outranks_part(previous, audience)
   }
 
-  members = best_group(audience, reports, standing)
-  prove is_supported(Group { bits: 0 }.plus(proposer), audience, reports)
-  host = try best_host(members, members, reports, standing)
-  Plan { previous, standing, proposer, reports, audience, members, host }
+  staying = best_group(audience, reports, standing)
+  prove is_supported(nobody.plus(proposer), audience, reports)
+  host = try best_host(staying, staying, reports, standing)
+  Plan {
+    previous,
+    standing,
+    proposer,
+    reports,
+    audience,
+    staying,
+    ready: nobody,
+    joining: nobody,
+    members: staying,
+    host,
+  }
 }
+
+// Returns this plan with the best set of `askers` joining, and its host chosen again.
+pub fn Plan.admitting(self, askers: Group) -> Plan {
+  claim result.previous == @previous and result.staying == @staying
+  claim result.standing == @standing and result.proposer == @proposer and result.reports == @reports
+
+  // Every asker is weighed who had no seat, and connects with everyone who stays.
+  claim every asker: Player {
+    result.ready.has(asker)
+      == (askers.has(asker) and not @previous.has(asker) and every member: Player {
+        if @staying.has(member) { @reports.delay(asker, member) is not none }
+      })
+  }
+
+  ready = Group.matching(
+    asker => askers.has(asker)
+      and not @previous.has(asker)
+      and @reports.connects_with_all(asker, @staying)
+  )
+  joining = best_group(ready, @reports, Standing {})
+  members = Group.matching(player => @staying.has(player) or joining.has(player))
+  host = best_host(members, members, @reports, @standing.after_joining(joining))
+    else panic("somebody stays")
+
+  Plan { ..self, ready, joining, members, host }
+}
+
+pub fn Plan.next_standing(self) -> Standing { @standing.after_joining(@joining) }
 
 // Returns those who have to leave, in the order of their numbers.
 pub fn Plan.leavers(self) -> List<Player> {

@@ -1,5 +1,6 @@
 import ./helpers {
-  first_players, group_of, plan_for, random_reports, random_standing, reports_without, set_link,
+  first_players, group_of, plan_for, random_reports, random_standing, rejoined, reports_without,
+  set_link,
 }
 
 test "a tie for host goes to the longest-standing member" {
@@ -95,4 +96,22 @@ test "the host matches a plain model" (seed: u32) {
   })
 
   expect plan.host == ranking.sorted()[0].2
+}
+
+test "nobody leaves to make room for askers, however many there are" {
+  reports = reports_without([(1, 2), (1, 3), (1, 4)])
+  expect plan_for(2, reports).admitting(group_of([2, 3, 4])).members == first_players(2)
+}
+
+test "the largest set of askers joins, and a tie ignores any standing that they once had" {
+  (askers, standing) = (group_of([2, 3, 4]), rejoined([2]))
+  expect plan_for(2, reports_without([(2, 3), (2, 4)])).admitting(askers).joining
+    == group_of([3, 4])
+  expect plan_for(2, reports_without([(2, 3)]), standing).admitting(askers).joining
+    == group_of([2, 4])
+}
+
+test "a player who comes back loses a tie for host" {
+  plan = Plan.of(group_of([1, 2]), Standing {}, 1, reports_without([])) else panic("1 has reported")
+  expect plan.admitting(group_of([0])).host == 1
 }

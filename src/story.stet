@@ -59,10 +59,7 @@ fn Story.add_event(edit self, time: Duration, player: Player, event: Event) {
         "proposes"
       }
 
-      @add(
-        time,
-        "{name} {verb} session {session}, without {@cast.list(vote.plan.leavers(), "or")}.",
-      )
+      @add(time, "{name} {verb} session {session}, {@cast.summarize(vote.plan)}.")
     }
     :ratified(session, won) => {
       // Others count the same votes later, which isn't news. A different plan is proved never to

@@ -1,6 +1,7 @@
-// Puts a ratified plan into words: who stays, why the host was picked, and why each player leaves.
+// Puts a ratified plan into words: who stays or joins, why the host was picked, and why each player
+// leaves.
 import ./departure { Faults, faults_of, reason_for }
-import ./group { Group, Player }
+import ./group { Group, Player, nobody }
 import ./plan { Plan, best_host, worst_delay }
 
 // The players' names.
@@ -15,15 +16,25 @@ pub fn Cast.list(self, players: [Player], conjunction: Str = "and") -> Text {
   "{names[..names.size - 1].join(", ")} {conjunction} {names[names.size - 1]}"
 }
 
+// Returns "with Ivy", "without Bo or Cy" or "with Ivy, without Bo or Cy".
+pub fn Cast.summarize(self, plan: Plan) -> Text {
+  var changes = List<Text>()
+  if plan.joining != nobody { changes.push("with {@list(plan.joining.players())}") }
+  if plan.staying != plan.previous { changes.push("without {@list(plan.leavers(), "or")}") }
+  changes.join(", ")
+}
+
 pub fn Cast.explain(self, plan: Plan) -> List<Text> {
-  var lines: List<Text> = ["Staying: {@list(plan.members.players())}.", @explain_host(plan)]
+  var lines: List<Text> = ["Staying: {@list(plan.staying.players())}."]
+  if plan.joining != nobody { lines.push("Joining: {@list(plan.joining.players())}.") }
+  lines.push(@explain_host(plan))
   for leaver in plan.leavers() { lines.append(@explain_departure(leaver, plan)) }
   lines
 }
 
 fn Cast.explain_host(self, plan: Plan) -> Text {
   others = Group.matching(player => plan.members.has(player) and player != plan.host)
-  runner_up = best_host(others, plan.members, plan.reports, plan.standing)
+  runner_up = best_host(others, plan.members, plan.reports, plan.next_standing())
     else return "Host: {@name(plan.host)}, who is alone."
 
   best = worst_delay(plan.host, plan.members, plan.reports)
@@ -67,11 +78,13 @@ fn Cast.describe_faults(self, leaver: Player, faults: Faults) -> Text {
 fn Cast.compare(self, leaver: Player, alternative: Group, plan: Plan) -> Text {
   name = @name(leaver)
   size = alternative.size()
-  if size < plan.members.size() {
-    return "The largest group with {name} has {size}, and this one has {plan.members.size()}."
+  staying = plan.staying.size()
+  if size < staying {
+    chosen = if plan.joining == nobody { "this one has {staying}" } else { "{staying} stay" }
+    return "The largest group with {name} has {size}, and {chosen}."
   }
 
-  displaced = Group.matching(player => plan.members.has(player) and not alternative.has(player))
+  displaced = Group.matching(player => plan.staying.has(player) and not alternative.has(player))
   senior = plan.standing.most_senior(displaced)
     else panic("two groups of one size that differ each have a player of their own")
 

@@ -1,4 +1,6 @@
-import ./helpers { first_players, plan_for, plan_without, rejoined, reports_without, set_link }
+import ./helpers {
+  first_players, group_of, plan_for, plan_without, rejoined, reports_without, set_link,
+}
 
 const names: List<Text> = ["Ann", "Bo", "Cy", "Dee", "Eli"]
 
@@ -42,5 +44,19 @@ test "ties go by standing, but names are listed in the scenario's order" {
     "Host: Cy, whose worst round trip is 40ms. Dee's is the same, but Cy joined first.",
     "Ann leaves: Ann has no link with Eli.",
     "  A group with Ann is just as large, but the tie goes to Eli, who joined earlier.",
+  ]
+}
+
+test "a leaver's reason speaks only of old members, and a newcomer may host" {
+  var reports = reports_without([(3, 1), (3, 2), (3, 4)])
+  for peer in [1, 2] { set_link(edit reports, 0, peer, :two_way(90ms)) }
+  plan = plan_for(4, reports).admitting(group_of([4]))
+  expect Cast { names }.summarize(plan) == "with Eli, without Dee"
+  expect explained(plan) == [
+    "Staying: Ann, Bo and Cy.",
+    "Joining: Eli.",
+    "Host: Eli, whose worst round trip is 40ms. Ann's is 90ms.",
+    "Dee leaves: Dee has no link with Bo or Cy.",
+    "  The largest group with Dee has 2, and 3 stay.",
   ]
 }
