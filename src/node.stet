@@ -1,6 +1,7 @@
 // The rules that each console follows. They decide when to call a vote, and leave what's safe to
 // vote for to Membership. The caller supplies the clock and the network: it calls `tick` every
-// `tick_interval`, sends the result to every peer, and passes whatever arrives to `receive`.
+// `tick_interval`, sends the result to every peer unless the console `is_silent`, and passes
+// whatever arrives to `receive`.
 import ./choice { is_supported }
 import ./election { Ballot, Ratification, Vote }
 import ./group { Group, Player }
@@ -38,6 +39,7 @@ pub type Status =
   | no_majority  // It hears from too few of its session to change anything.
   | unheard      // It hears from enough of them, but too few hear it.
   | left
+  | never_asked  // It's a guest that hasn't asked for a seat.
 
 // A spell in which somebody has to leave. It's paused while there's no majority to vote on it.
 data Trouble {
@@ -77,6 +79,7 @@ fn Trouble.is_ripe(self, now: Duration) -> Bool { @is_settled or now - @churn_si
 // One console.
 pub type Node {
   pub readonly membership: Membership,
+  is_guest: Bool,
   monitor: Monitor,
   progress: Progress = Progress.new(),
   trouble: Trouble? = none,
@@ -85,8 +88,14 @@ pub type Node {
 }
 
 pub fn Node.new(me: Player, founders: Group) -> Node {
-  Node { membership: Membership.new(me, founders), monitor: Monitor.new(me) }
+  Node {
+    membership: Membership.new(me, founders),
+    is_guest: not founders.has(me),
+    monitor: Monitor.new(me),
+  }
 }
+
+pub fn Node.is_silent(self) -> Bool { @is_guest }
 
 pub fn Node.status(self, now: Duration) -> Status { @status_by(@monitor.reports(now)) }
 
@@ -103,6 +112,7 @@ fn Node.status_by(self, reports: Reports) -> Status {
     }
   }
 
+  if @is_silent() { return :never_asked }
   if not @membership.is_member() { return :left }
   plan = @best_plan(reports)
   reporters = Group.matching(player => plan.reports.has_report_from(player))
@@ -144,7 +154,7 @@ pub fn Node.tick(edit self, now: Duration, edit events: List<Event>) -> Packet {
   match @status_by(reports) {
     :deciding => @campaign(reports, now, edit events)
     :no_majority | :unheard => if @trouble is some(trouble) { @trouble = trouble.paused(now) }
-    :playing | :left => @trouble = none
+    :playing | :left | :never_asked => @trouble = none
   }
 
   Packet { gossip: @membership.gossip(), probe: @monitor.probe(now) }

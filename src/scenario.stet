@@ -12,13 +12,17 @@ pub type Action = change(Change, Links) | propose(Group)
 pub data Step { time: Duration, action: Action, text: Text }
 
 pub data Scenario {
-  names: List<Text>,  // By player.
+  players: List<Text>,  // Session 1.
+  guests: List<Text>,
   host: Player,
   steps: List<Step>,  // In order of time, and then in the order written.
   length: Duration,
 }
 
-pub fn Scenario.founders(self) -> Group { Group.matching(player => player < @names.size) }
+// Returns every console's name, by player.
+pub fn Scenario.names(self) -> List<Text> { @players + @guests }
+
+pub fn Scenario.founders(self) -> Group { Group.matching(player => player < @players.size) }
 
 pub data Mistake { line: Int, message: Text }
 
@@ -26,34 +30,38 @@ pub data Mistake { line: Int, message: Text }
 data Problem { message: Text }
 
 type Draft {
-  names: List<Text> = [],
+  players: List<Text> = [],
+  guests: List<Text> = [],
   host: Player? = none,
   steps: List<Step> = [],
   length: Duration? = none,
 }
 
 pub fn parse(text: Str) -> Scenario {
-  // The players are just the names on the `players` line, as they're written.
+  // The players and the guests are just the names on their lines, as they're written.
   claim if succeeds {
-    every line in text.lines() { is_true_to(result.names, line) }
+    every line in text.lines() {
+      is_true_to(result.players, "players", line) and is_true_to(result.guests, "guests", line)
+    }
   }
 
   var draft = Draft {}
   for index, line in text.lines() {
-    invariant every done in text.lines()[..index] { is_true_to(draft.names, done) }
+    invariant every done in text.lines()[..index] { is_true_to(draft.players, "players", done) }
+    invariant every done in text.lines()[..index] { is_true_to(draft.guests, "guests", done) }
 
     words = words_before_comment(line)
     if words.is_empty() { continue }
     draft.add_line(words) catch e { fail Mistake { line: index + 1, message: e.message } }
   }
 
-  if draft.names.is_empty() {
+  if draft.players.is_empty() {
     fail Mistake { line: 1, message: "there's no `players` line" }
   }
 
   steps = draft.steps.sorted_by(step => step.time)
   length = draft.length else ((steps.last()?.time else 0s) + default_run_on)
-  Scenario { names: draft.names, host: draft.host else 0, steps, length }
+  Scenario { players: draft.players, guests: draft.guests, host: draft.host else 0, steps, length }
 }
 
 // A `#` only begins a comment at the start of a word, so a name such as Ann#12 is kept whole.
@@ -65,21 +73,17 @@ fn words_before_comment(line: Str) -> List<Str> {
 
 fn Draft.add_line(edit self, words: [Str]) {
   claim if succeeds {
-    if words[0] == "players" {
-      (old @names).is_empty()
-        and 0 < @names.size
-        and @names.size == words.size - 1
-        and every at, name in @names { name == words[at + 1] }
-    } else {
-      @names == old @names
-    }
+    is_set_by("players", words, old @players, @players)
+      and is_set_by("guests", words, old @guests, @guests)
   }
 
   if words[0] == "players" { return @set_players(words[1..]) }
-  if @names.is_empty() { reject("the `players` line has to come first") }
+  if @players.is_empty() { reject("the `players` line has to come first") }
+  if words[0] == "guests" { return @set_guests(words[1..]) }
   match words {
     ["host", name] => {
       if @host is not none { reject("there's already a `host` line") }
+      if @guests.has(name) { reject("{name} is a guest, and can't host session 1") }
       @host = @player(name)
     }
     ["run", length] => {
@@ -102,18 +106,37 @@ fn Draft.check_in_time(self, step: Step) {
 }
 
 fn Draft.set_players(edit self, names: [Str]) {
-  if not @names.is_empty() { reject("there's already a `players` line") }
+  if not @players.is_empty() { reject("there's already a `players` line") }
   if not (1 <= names.size <= max_players) { reject("a session has 1 to {max_players} players") }
   for name in names {
-    if name is "*" | "-" | ">"
-        or name.has(',')
-        or name.char_list().any(c => c.is_unsafe_to_print()) {
-      reject("`{name}` can't be a name")
-    }
-
-    if @names.has(name) { reject("two players are named {name}") }
-    @names.push(name)
+    @check_new_name(name)
+    @players.push(name)
   }
+}
+
+fn Draft.set_guests(edit self, names: [Str]) {
+  if not @guests.is_empty() { reject("there's already a `guests` line") }
+  if self != Draft { players: @players } {
+    reject("the `guests` line has to come straight after `players`")
+  }
+
+  if names.is_empty() { reject("expected `guests A` or `guests A B`") }
+  if @players.size + names.size > max_players {
+    reject("there can be at most {max_players} players and guests in all")
+  }
+
+  for name in names {
+    @check_new_name(name)
+    @guests.push(name)
+  }
+}
+
+fn Draft.check_new_name(self, name: Str) {
+  if name is "*" | "-" | ">" or name.has(',') or name.char_list().any(c => c.is_unsafe_to_print()) {
+    reject("`{name}` can't be a name")
+  }
+
+  if @players.has(name) or @guests.has(name) { reject("two players are named {name}") }
 }
 
 fn Draft.add_step(edit self, when: Duration, words: [Str]) {
@@ -147,13 +170,16 @@ fn Draft.links(self, from: Str, way: Str, to: Str) -> Links {
 }
 
 fn Draft.group(self, word: Str) -> Group {
-  if word == "*" { return Group.matching(player => player < @names.size) }
+  if word == "*" {
+    return Group.matching(player => player < @players.size + @guests.size)
+  }
+
   players = word.split(',').map(name => @player(name))
   Group.matching(player => players.has(player))
 }
 
 fn Draft.player(self, name: Str) -> Player {
-  @names.find_where(known => known == name) else reject("no player is named `{name}`")
+  (@players + @guests).find_where(known => known == name) else reject("no player is named `{name}`")
 }
 
 fn parse_time(word: Str) -> Delay {
@@ -176,10 +202,22 @@ fn parse_percent(word: Str) -> Percent {
 
 fn reject(take message: Text) -> never { fail Problem { message } }
 
-// If this is a `players` line, `names` are its other words, up to the first that begins a comment.
-spec fn is_true_to(names: [Text], line: Str) -> Bool {
+// A line that begins with `keyword` gives the names, once. Any other line leaves them alone.
+spec fn is_set_by(keyword: Str, words: [Str], before: [Text], names: [Text]) -> Bool {
+  if words.size > 0 and words[0] == keyword {
+    before.size == 0
+      and 0 < names.size
+      and names.size == words.size - 1
+      and every at, name in names { name == words[at + 1] }
+  } else {
+    names == before
+  }
+}
+
+// If the line begins with `keyword`, `names` are its other words, up to any comment.
+spec fn is_true_to(names: [Text], keyword: Str, line: Str) -> Bool {
   words = line.words().list()
-  if words.size > 0 and words[0] == "players" {
+  if words.size > 0 and words[0] == keyword {
     0 < names.size < words.size
       and every at, name in names { name == words[at + 1] and not name.starts_with("#") }
       and (names.size + 1 == words.size or words[names.size + 1].starts_with("#"))

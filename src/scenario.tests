@@ -1,5 +1,5 @@
 import random
-import ./helpers { group_of }
+import ./helpers { first_players, group_of }
 
 test "a scenario with every kind of line" {
   scenario = parse("""
@@ -17,7 +17,7 @@ test "a scenario with every kind of line" {
     """)
 
   ann_to_bo = Links { from: group_of([0]), to: group_of([1]), both_ways: false }
-  expect scenario.names == ["Ann", "Bo", "Cy"] and scenario.host == 2 and scenario.length == 1m
+  expect scenario.players == ["Ann", "Bo", "Cy"] and scenario.host == 2 and scenario.length == 1m
   expect scenario.steps.map(step => step.time) == [0s, 0s, 0s, 1.5s, 2s, 2s]
   expect scenario.steps[4].text == "cut Ann,Bo > Cy"
   expect scenario.steps.map(step => step.action) == [
@@ -41,30 +41,50 @@ fn mistake_in(text: Str) -> Text {
 }
 
 test mistake_in {
-  ""                                   => "1: there's no `players` line"
-  "\nhost A"                           => "2: the `players` line has to come first"
-  "players"                            => "1: a session has 1 to 8 players"
-  "players A B C D E F G H I"          => "1: a session has 1 to 8 players"
-  "players A A"                        => "1: two players are named A"
-  "players A,B"                        => "1: `A,B` can't be a name"
-  "players A *"                        => "1: `*` can't be a name"
-  "players A\nplayers B"               => "2: there's already a `players` line"
-  "players A\nhost A\nhost A"          => "3: there's already a `host` line"
-  "players A\nrun 1s\nrun 2s"          => "3: there's already a `run` line"
-  "players A\nhost"                    => "2: expected `host NAME`"
-  "players A\nrun"                     => "2: expected `run TIME`"
-  "players A\nat 1s"                   => "2: expected a time and an action after `at`"
-  "players A B\ncut A B"               => "2: expected `cut A - B`"
-  "players A B\ndelay A - B"           => "2: expected `delay A - B TIME`"
-  "players A B\nloss A - B"            => "2: expected `loss A - B PERCENT`"
-  "players A B\npropose A B"           => "2: expected `propose A` or `propose A,B`"
-  "players A B\ncut A < B"             => "2: expected `-` or `>` between the two ends, and not `<`"
-  "players A B\ncut A - A"             => "2: a link needs two players"
-  "players A B\ncut A - C"             => "2: no player is named `C`"
-  "players A B\nsnip A - B"            => "2: `snip` isn't cut, heal, delay, jitter, loss or propose"
-  "players A B\nloss A - B 101%"       => "2: expected a whole percentage from 0% to 100%, and not `101%`"
-  "players A\nrun 1s\nat 2s propose A" => "3: the run ends before `propose A` happens"
-  "players A\nat 2s propose A\nrun 1s" => "3: the run ends before `propose A` happens"
+  ""                                     => "1: there's no `players` line"
+  "\nhost A"                             => "2: the `players` line has to come first"
+  "players"                              => "1: a session has 1 to 8 players"
+  "players A B C D E F G H I"            => "1: a session has 1 to 8 players"
+  "players A A"                          => "1: two players are named A"
+  "players A,B"                          => "1: `A,B` can't be a name"
+  "players A *"                          => "1: `*` can't be a name"
+  "players A\nplayers B"                 => "2: there's already a `players` line"
+  "players A\nhost A\nhost A"            => "3: there's already a `host` line"
+  "players A\nrun 1s\nrun 2s"            => "3: there's already a `run` line"
+  "players A\nhost"                      => "2: expected `host NAME`"
+  "players A\nrun"                       => "2: expected `run TIME`"
+  "players A\nat 1s"                     => "2: expected a time and an action after `at`"
+  "players A B\ncut A B"                 => "2: expected `cut A - B`"
+  "players A B\ndelay A - B"             => "2: expected `delay A - B TIME`"
+  "players A B\nloss A - B"              => "2: expected `loss A - B PERCENT`"
+  "players A B\npropose A B"             => "2: expected `propose A` or `propose A,B`"
+  "players A B\ncut A < B"               => "2: expected `-` or `>` between the two ends, and not `<`"
+  "players A B\ncut A - A"               => "2: a link needs two players"
+  "players A B\ncut A - C"               => "2: no player is named `C`"
+  "players A B\nsnip A - B"              => "2: `snip` isn't cut, heal, delay, jitter, loss or propose"
+  "players A B\nloss A - B 101%"         => "2: expected a whole percentage from 0% to 100%, and not `101%`"
+  "players A\nrun 1s\nat 2s propose A"   => "3: the run ends before `propose A` happens"
+  "players A\nat 2s propose A\nrun 1s"   => "3: the run ends before `propose A` happens"
+  "guests A"                             => "1: the `players` line has to come first"
+  "players A\nguests"                    => "2: expected `guests A` or `guests A B`"
+  "players A\nguests A"                  => "2: two players are named A"
+  "players A\nguests B B"                => "2: two players are named B"
+  "players A\nguests B,C"                => "2: `B,C` can't be a name"
+  "players A B C D E F G\nguests H I"    => "2: there can be at most 8 players and guests in all"
+  "players A\nguests B\nguests C"        => "3: there's already a `guests` line"
+  "players Ann Bo\nguests Ivy\nhost Ivy" => "3: Ivy is a guest, and can't host session 1"
+}
+
+test "guests are numbered after the players, and * includes them" {
+  scenario = parse("players A B C D E F\n\n# Late.\nguests Ivy Jo#7 #Kit\npropose *\npropose Jo#7")
+  expect scenario.guests == ["Ivy", "Jo#7"] and scenario.founders() == first_players(6)
+  expect scenario.steps.map(step => step.action)
+    == [:propose(first_players(8)), :propose(group_of([7]))]
+}
+
+test "no line comes between the players and the guests" {
+  expect mistake_in("players A\n{each("host A", "run 0s", "propose A")}\nguests B")
+    == "3: the `guests` line has to come straight after `players`"
 }
 
 test "a time can't be negative, lack a unit, or split a millisecond" {
@@ -74,7 +94,7 @@ test "a time can't be negative, lack a unit, or split a millisecond" {
 }
 
 test "a gamertag is kept whole, and so are the players after it" {
-  expect parse("players Ann#12 Bo").names == ["Ann#12", "Bo"]
+  expect parse("players Ann#12 Bo").players == ["Ann#12", "Bo"]
 }
 
 // With few characters, a `#` often comes at the start, middle or end of a word.
@@ -89,7 +109,7 @@ test "the players are the words before any comment, or the line is refused" (see
   }
 
   if 1 <= names.size <= 8 and Set.of(names).size == names.size {
-    expect parse(line).names == names
+    expect parse(line).players == names
   } else {
     expect parse(line) fails Mistake { line: 1, .. }
   }

@@ -45,10 +45,10 @@ pub fn simulate(scenario: Scenario, seed: Int) -> Outcome {
 
   var rng = random.stream(seed, 1)
   founders = scenario.founders()
-  nodes = List.filled_by(scenario.names.size, player => Node.new(player, founders))
+  nodes = List.filled_by(scenario.names().size, player => Node.new(player, founders))
   var simulation = Simulation {
     nodes,
-    next_ticks: founders.players().map(_ => rng.below(tick_interval.ms()) * 1ms),
+    next_ticks: nodes.map(_ => rng.below(tick_interval.ms()) * 1ms),
     network: Network.new(seed),
     chronicle: proof_only(Chronicle.start(founders, nodes.map(console => console.membership))),
   }
@@ -107,11 +107,11 @@ fn Simulation.tick(edit self, player: Player, now: Duration) {
   // The packet is the state that has just been chronicled, so it's safe to deliver at any time.
   prove @chronicle.has_said(packet.gossip)
   @record(now, player, events)
+  @next_ticks[player] = now + tick_interval
+  if @nodes[player].is_silent() { return }
   for peer in 0..@nodes.size {
     if peer != player { @network.send(player, peer, packet, now) }
   }
-
-  @next_ticks[player] = now + tick_interval
 }
 
 fn Simulation.take_step(edit self, step: Step) {

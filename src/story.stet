@@ -1,6 +1,6 @@
 // Tells what happened in a simulation, and where each console ended up.
 import ./election { Ballot, Ratification, proposer_of, round_of }
-import ./group { Player }
+import ./group { Group, Player }
 import ./node { Event, Node }
 import ./plan { Plan }
 import ./scenario { Scenario }
@@ -17,7 +17,8 @@ type Story {
 }
 
 pub fn tell(scenario: Scenario, outcome: Outcome) -> Text {
-  cast = Cast { names: scenario.names }
+  names = scenario.names()
+  cast = Cast { names }
   var story = Story { cast }
   story.add(
     0s,
@@ -31,9 +32,10 @@ pub fn tell(scenario: Scenario, outcome: Outcome) -> Text {
   }
 
   story.add(scenario.length, "The run ends.")
-  for ending, players in scenario.founders()
-      .players()
-      .group_by(player => story.ending(outcome.nodes[player], scenario)) {
+  everyone = Group.matching(player => player < names.size).players()
+  for ending, players in everyone.group_by(
+    player => story.ending(outcome.nodes[player], scenario)
+  ) {
     story.add_detail("{cast.list(players)}: {ending}.")
   }
 
@@ -102,6 +104,7 @@ fn Story.ending(self, console: Node, scenario: Scenario) -> Text {
   host = console.membership.history.last()?.vote.plan.host else scenario.host
   state = match console.status(scenario.length) {
     :left => return "left"
+    :never_asked => return "never asked to join"
     :playing => "playing in session {session}, hosted by {@cast.name(host)}"
     :deciding => "in session {session}, with broken links and no decision yet"
     :no_majority => "stuck in session {session}, hearing from no majority"

@@ -40,6 +40,15 @@ test "the ending says who has stayed without knowing it" {
     .contains("Ann: stuck in session 1, hearing from no majority, and unaware of session 2.\n")
 }
 
+test "a guest that hasn't asked sends nothing, not even the news" {
+  story = told("players A B C\nguests D\ncut C - A,B\nrun 10s")
+  expect story.starts_with("  0.000s  Session 1: A, B and C. Host: A.\n")
+  expect story.contains(
+    "C: stuck in session 1, hearing from no majority, and unaware of being removed.\n"
+  )
+  expect story.ends_with("D: never asked to join.\n")
+}
+
 test "a player leaves once, however many later sessions they hear of" {
   story = told("players Ann Bo Cy Dee\ncut Cy - Dee\nat 5s cut Bo - Cy\nrun 10s")
   expect story.contains("Session 3 is ratified")
