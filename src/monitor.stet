@@ -6,9 +6,9 @@ import ./links { Link, Report, Reports }
 // A link that has been quiet for this long is down, and a report that hasn't been renewed expires.
 pub const silence_limit = 1s
 
-pub data DatedReport { written: Duration, report: Report }
+pub data DatedReport { written: Duration, report: Report, is_asking: Bool = false }
 
-// What a console broadcasts. It passes on other consoles' reports along with its own.
+// What a console broadcasts. A member passes on other consoles' reports along with its own.
 pub data Probe {
   sender: Player,
   sent: Duration,
@@ -16,6 +16,8 @@ pub data Probe {
   echoes: [Duration?; max_players],
   reports: [DatedReport?; max_players],
 }
+
+pub fn Probe.is_request(self) -> Bool { @reports[@sender] is some(own) and own.is_asking }
 
 // The newest probe from one peer. `last_heard` also counts older probes that arrived after it.
 data Contact { arrived: Duration, sent: Duration, link: Link, last_heard: Duration }
@@ -45,6 +47,13 @@ pub fn Monitor.probe(self, now: Duration) -> Probe {
     probe.reports[peer] = @live_report(peer, now)
   }
 
+  probe
+}
+
+// Returns an asker's probe.
+pub fn Monitor.request(self, now: Duration) -> Probe {
+  var probe = Probe { ..@probe(now), reports: [none; max_players] }
+  probe.reports[@me] = DatedReport { written: now, report: @own_report(now), is_asking: true }
   probe
 }
 

@@ -48,3 +48,13 @@ test "but it does keep the link up, and the round trip stays right" {
   bo.receive(ann.probe(1500ms), 1510ms)
   expect bo.own_report(1510ms)[0] == :two_way(20ms)
 }
+
+test "a request carries only its sender's report, and passing that on isn't a request" {
+  var ann = Monitor.new(0), ivy = Monitor.new(1)
+  ivy.receive(ann.probe(0ms), 0ms)
+  request = ivy.request(100ms)
+  expect request.is_request() and request.reports[0] is none
+  ann.receive(request, 100ms)
+  expect ann.own_report(100ms)[1] == :two_way(0ms)
+  expect ann.probe(200ms).reports[1] == request.reports[1] and not ann.probe(200ms).is_request()
+}

@@ -39,7 +39,8 @@ pub type Status =
   | no_majority  // It hears from too few of its session to change anything.
   | unheard      // It hears from enough of them, but too few hear it.
   | left
-  | never_asked  // It's a guest that hasn't asked for a seat.
+  | never_asked               // It's a guest that hasn't asked for a seat.
+  | waiting(unlinked: Group)  // It's asking, and has no two-way link with these members.
 
 // A spell in which somebody has to leave. It's paused while there's no majority to vote on it.
 data Trouble {
@@ -80,6 +81,7 @@ fn Trouble.is_ripe(self, now: Duration) -> Bool { @is_settled or now - @churn_si
 pub type Node {
   pub readonly membership: Membership,
   is_guest: Bool,
+  wants_seat: Bool = false,
   monitor: Monitor,
   progress: Progress = Progress.new(),
   trouble: Trouble? = none,
@@ -95,7 +97,11 @@ pub fn Node.new(me: Player, founders: Group) -> Node {
   }
 }
 
-pub fn Node.is_silent(self) -> Bool { @is_guest }
+// From now on, it asks for a seat whenever it knows that it has none.
+pub fn Node.want_seat(edit self) { @wants_seat = true }
+
+pub fn Node.is_asking(self) -> Bool { @wants_seat and not @membership.is_member() }
+pub fn Node.is_silent(self) -> Bool { @is_guest and not @wants_seat }
 
 pub fn Node.status(self, now: Duration) -> Status { @status_by(@monitor.reports(now)) }
 
@@ -113,12 +119,18 @@ fn Node.status_by(self, reports: Reports) -> Status {
   }
 
   if @is_silent() { return :never_asked }
+  if @is_asking() { return :waiting(@unlinked_members(reports)) }
   if not @membership.is_member() { return :left }
   plan = @best_plan(reports)
   reporters = Group.matching(player => plan.reports.has_report_from(player))
   if not reporters.is_majority_of(plan.previous) { return :no_majority }
   if not plan.audience.is_majority_of(plan.previous) { return :unheard }
   if plan.members == plan.previous { :playing } else { :deciding }
+}
+
+fn Node.unlinked_members(self, reports: Reports) -> Group {
+  own = reports.by_player[@membership.election.me] else panic("a console has its own report")
+  Group.matching(peer => @membership.members().has(peer) and own[peer] is not :two_way(_))
 }
 
 // A console that has left goes on sending, since it may be the only one to know of a ratification.
@@ -149,15 +161,23 @@ pub fn Node.tick(edit self, now: Duration, edit events: List<Event>) -> Packet {
     }
   }
 
+  // An asker calls no vote, and sends no report but its own.
+  claim if old @is_asking() {
+    @membership == old @membership and every author: Player {
+      author == result.probe.sender or result.probe.reports[author] is none
+    }
+  }
+
   reports = @monitor.reports(now)
   @progress.observe(reports, now)
   match @status_by(reports) {
     :deciding => @campaign(reports, now, edit events)
     :no_majority | :unheard => if @trouble is some(trouble) { @trouble = trouble.paused(now) }
-    :playing | :left | :never_asked => @trouble = none
+    :playing | :left | :never_asked | :waiting(_) => @trouble = none
   }
 
-  Packet { gossip: @membership.gossip(), probe: @monitor.probe(now) }
+  probe = if @is_asking() { @monitor.request(now) } else { @monitor.probe(now) }
+  Packet { gossip: @membership.gossip(), probe }
 }
 
 // This takes two steps: it hears the packet, and then counts the votes. The result is the state
@@ -189,7 +209,10 @@ pub fn Node.receive(
 
   spec between = @membership
   @count_votes(edit events)
-  if @membership.members().has(sender) { @monitor.receive(packet.probe, now) }
+  if @membership.members().has(sender) or packet.probe.is_request() {
+    @monitor.receive(packet.probe, now)
+  }
+
   proof_only(between)
 }
 

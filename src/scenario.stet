@@ -6,7 +6,7 @@ import ./network { Change, Delay, Links, Percent }
 // Without a `run` line, the simulation goes on for this long after the last step.
 const default_run_on = 30s
 
-pub type Action = change(Change, Links) | propose(Group)
+pub type Action = change(Change, Links) | propose(Group) | join(Group)
 
 // `text` is the action as it was written.
 pub data Step { time: Duration, action: Action, text: Text }
@@ -147,10 +147,12 @@ fn Draft.add_step(edit self, when: Duration, words: [Str]) {
     ["jitter", from, way, to, most] => :change(:jitter(parse_time(most)), @links(from, way, to))
     ["loss", from, way, to, loss] => :change(:loss(parse_percent(loss)), @links(from, way, to))
     ["propose", proposers] => :propose(@group(proposers))
+    ["join", askers] => :join(@group(askers))
     ["cut" | "heal", ..] => reject("expected `{words[0]} A - B`")
     ["delay" | "jitter", ..] => reject("expected `{words[0]} A - B TIME`")
     ["loss", ..] => reject("expected `loss A - B PERCENT`")
     ["propose", ..] => reject("expected `propose A` or `propose A,B`")
+    ["join", ..] => reject("expected `join A` or `join A,B`")
     else => reject("`{words[0]}` isn't cut, heal, delay, jitter, loss or propose")
   }
 

@@ -58,6 +58,7 @@ test mistake_in {
   "players A B\ndelay A - B"             => "2: expected `delay A - B TIME`"
   "players A B\nloss A - B"              => "2: expected `loss A - B PERCENT`"
   "players A B\npropose A B"             => "2: expected `propose A` or `propose A,B`"
+  "players A B\njoin A B"                => "2: expected `join A` or `join A,B`"
   "players A B\ncut A < B"               => "2: expected `-` or `>` between the two ends, and not `<`"
   "players A B\ncut A - A"               => "2: a link needs two players"
   "players A B\ncut A - C"               => "2: no player is named `C`"
@@ -76,10 +77,9 @@ test mistake_in {
 }
 
 test "guests are numbered after the players, and * includes them" {
-  scenario = parse("players A B C D E F\n\n# Late.\nguests Ivy Jo#7 #Kit\npropose *\npropose Jo#7")
+  scenario = parse("players A B C D E F\n\n# Late.\nguests Ivy Jo#7 #Kit\njoin *\njoin Jo#7")
   expect scenario.guests == ["Ivy", "Jo#7"] and scenario.founders() == first_players(6)
-  expect scenario.steps.map(step => step.action)
-    == [:propose(first_players(8)), :propose(group_of([7]))]
+  expect scenario.steps.map(step => step.action) == [:join(first_players(8)), :join(group_of([7]))]
 }
 
 test "no line comes between the players and the guests" {
@@ -125,6 +125,7 @@ test "on every kind of line, a # is part of the word that it touches" {
     "jitter A#1 - * 5ms",
     "loss A#1 - * 5%",
     "propose A#1,B#2",
+    "join A#1,B#2",
   )
   text = "players A#1 B#2\n{line}"
   expect parse("{text} #note") == parse(text)

@@ -121,6 +121,7 @@ fn Simulation.take_step(edit self, step: Step) {
   match step.action {
     :change(change, links) => @network.apply(change, links)
     :propose(proposers) => for player in proposers.players() { @open_ballot(player, step.time) }
+    :join(askers) => for player in askers.players() { @nodes[player].want_seat() }
   }
 }
 

@@ -1,6 +1,6 @@
 // Tells what happened in a simulation, and where each console ended up.
 import ./election { Ballot, Ratification, proposer_of, round_of }
-import ./group { Group, Player }
+import ./group { Group, Player, nobody }
 import ./node { Event, Node }
 import ./plan { Plan }
 import ./scenario { Scenario }
@@ -105,6 +105,9 @@ fn Story.ending(self, console: Node, scenario: Scenario) -> Text {
   state = match console.status(scenario.length) {
     :left => return "left"
     :never_asked => return "never asked to join"
+    :waiting(unlinked) if unlinked == nobody => "waiting to join, with no decision yet"
+    :waiting(unlinked) =>
+      "waiting to join, not connected with {@cast.list(unlinked.players(), "or")}"
     :playing => "playing in session {session}, hosted by {@cast.name(host)}"
     :deciding => "in session {session}, with broken links and no decision yet"
     :no_majority => "stuck in session {session}, hearing from no majority"
@@ -113,7 +116,7 @@ fn Story.ending(self, console: Node, scenario: Scenario) -> Text {
 
   if session == @latest_session() { return state }
   is_removed = not @plan_of(@latest_session()).members.has(console.membership.election.me)
-  if is_removed {
+  if is_removed and not console.is_asking() {
     "{state}, and unaware of being removed"
   } else {
     "{state}, and unaware of session {session + 1}"

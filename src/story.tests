@@ -287,3 +287,163 @@ test "the printed host is the best by the real delays, on slow and lossy links t
     expect lines[1] == links.host_line(links.staying_in(lines[0]))
   }
 }
+
+test "a leaver that asks waits for its broken link" {
+  story = told("players Ann Bo Cy\nat 2s cut Bo - Cy\nat 10s join Cy\nrun 30s\n")
+  expect story == """
+      0.000s  Session 1: Ann, Bo and Cy. Host: Ann.
+      2.000s  * cut Bo - Cy
+      5.081s  Bo opens ballot Bo-1 for session 2.
+      5.089s  Cy opens ballot Cy-1 for session 2.
+      5.189s  Cy proposes session 2, without Cy.
+      5.209s  Session 2 is ratified: Ann counts 2 of 3 votes in ballot Cy-1.
+                Voted: Ann and Cy.
+                Staying: Ann and Bo.
+                Host: Ann, whose worst round trip is 40ms. Bo's is the same, but Ann joined first.
+                Cy leaves: Cy has no link with Bo.
+                  A group with Cy is just as large, but the tie goes to Bo, who joined earlier.
+      5.247s  Cy finds out from Ann, and leaves.
+     10.000s  * join Cy
+     30.000s  The run ends.
+                Ann and Bo: playing in session 2, hosted by Ann.
+                Cy: waiting to join, not connected with Bo.
+
+    """
+}
+
+test "guests wait until they connect with everyone, and a member doesn't ask" {
+  story = told("""
+    players Ann Bo Cy
+    guests Ivy Jo Kit#7
+    cut Ivy,Jo - Cy
+    at 2s join Ann,Ivy,Jo
+    run 30s
+    """)
+  expect story == """
+      0.000s  Session 1: Ann, Bo and Cy. Host: Ann.
+      0.000s  * cut Ivy,Jo - Cy
+      2.000s  * join Ann,Ivy,Jo
+     30.000s  The run ends.
+                Ann, Bo and Cy: playing in session 1, hosted by Ann.
+                Ivy and Jo: waiting to join, not connected with Cy.
+                Kit#7: never asked to join.
+
+    """
+}
+
+test "an asker doesn't bridge a split, or propose" {
+  story = told("""
+    players A B C D
+    guests E
+    at 2s cut A,B - C,D
+    at 5s join E
+    at 15s propose E
+    run 30s
+    """)
+  expect story == """
+      0.000s  Session 1: A, B, C and D. Host: A.
+      2.000s  * cut A,B - C,D
+      5.000s  * join E
+     15.000s  * propose E
+     30.000s  The run ends.
+                A, B, C and D: stuck in session 1, hearing from no majority.
+                E: waiting to join, with no decision yet.
+
+    """
+}
+
+test "a console doesn't ask until it knows that it has no seat" {
+  story = told("players A B C\nat 2s cut C - *\nat 10s join C\nrun 30s\n")
+  expect story == """
+      0.000s  Session 1: A, B and C. Host: A.
+      2.000s  * cut C - *
+      5.027s  A opens ballot A-1 for session 2.
+      5.127s  A proposes session 2, without C.
+      5.147s  Session 2 is ratified: B counts 2 of 3 votes in ballot A-1.
+                Voted: A and B.
+                Staying: A and B.
+                Host: A, whose worst round trip is 40ms. B's is the same, but A joined first.
+                C leaves: the proposer had no recent link report from C.
+     10.000s  * join C
+     30.000s  The run ends.
+                A and B: playing in session 2, hosted by A.
+                C: stuck in session 1, hearing from no majority, and unaware of being removed.
+
+    """
+}
+
+test "an asker that's behind goes by the latest session that it knows" {
+  story = told("""
+    players A B C D E
+    at 2s cut D - E
+    at 10s cut E - *
+    at 15s cut C - D
+    at 20s join E
+    run 30s
+    """)
+  expect story == """
+      0.000s  Session 1: A, B, C, D and E. Host: A.
+      2.000s  * cut D - E
+      4.951s  E opens ballot E-1 for session 2.
+      5.051s  E proposes session 2, without E.
+      5.101s  Session 2 is ratified: A counts 3 of 5 votes in ballot E-1.
+                Voted: A, B and E.
+                Staying: A, B, C and D.
+                Host: A, whose worst round trip is 40ms. B's is the same, but A joined first.
+                E leaves: E has no link with D.
+                  A group with E is just as large, but the tie goes to D, who joined earlier.
+      5.109s  E finds out by counting the votes, and leaves.
+     10.000s  * cut E - *
+     15.000s  * cut C - D
+     17.989s  C opens ballot C-1 for session 3.
+     18.189s  C proposes session 3, without D.
+     18.247s  Session 3 is ratified: B counts 3 of 4 votes in ballot C-1.
+                Voted: A, B and C.
+                Staying: A, B and C.
+                Host: A, whose worst round trip is 40ms. B's is the same, but A joined first.
+                D leaves: D has no link with C.
+                  A group with D is just as large, but the tie goes to C, who joined earlier.
+     18.247s  D finds out by counting the votes, and leaves.
+     20.000s  * join E
+     30.000s  The run ends.
+                A, B and C: playing in session 3, hosted by A.
+                D: left.
+                E: waiting to join, not connected with A, B, C or D, and unaware of session 3.
+
+    """
+}
+
+test "an asker whose links keep failing is never ready" {
+  story = told("""
+    players Ann Bo Cy
+    guests Ivy
+    at 0s cut Ivy > Ann,Cy
+    at 0s join Ivy
+    at 4s heal Ivy > *
+    at 5s cut Ivy > Ann,Cy
+    at 8s heal Ivy > *
+    at 9s cut Ivy > Ann,Cy
+    at 12s heal Ivy > *
+    at 13s cut Ivy > Ann,Cy
+    at 16s heal Ivy > *
+    at 17s cut Ivy > Ann,Cy
+    run 20s
+    """)
+  expect story == """
+      0.000s  Session 1: Ann, Bo and Cy. Host: Ann.
+      0.000s  * cut Ivy > Ann,Cy
+      0.000s  * join Ivy
+      4.000s  * heal Ivy > *
+      5.000s  * cut Ivy > Ann,Cy
+      8.000s  * heal Ivy > *
+      9.000s  * cut Ivy > Ann,Cy
+     12.000s  * heal Ivy > *
+     13.000s  * cut Ivy > Ann,Cy
+     16.000s  * heal Ivy > *
+     17.000s  * cut Ivy > Ann,Cy
+     20.000s  The run ends.
+                Ann, Bo and Cy: playing in session 1, hosted by Ann.
+                Ivy: waiting to join, not connected with Ann or Cy.
+
+    """
+}
