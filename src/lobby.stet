@@ -1,0 +1,50 @@
+// Tells which askers are ready to join, by how long one console's reports have shown them
+// connected.
+import ./group { Group, Player, max_players, nobody }
+import ./links { Reports }
+
+// An asker is ready once it has connected with everyone who stays for this long on end.
+const probation = 3s
+
+// A plan that removes nobody waits this much longer, so that askers are weighed together.
+const gathering_time = 2s
+
+pub type Lobby {
+  asking_since: [Duration?; max_players] = [none; max_players],
+  // Each pair is timed by itself, since who stays can change at any moment.
+  connected_since: [[Duration?; max_players]; max_players] = [[none; max_players]; max_players],
+}
+
+pub fn Lobby.new() -> Lobby { Lobby {} }
+
+pub fn Lobby.observe(edit self, askers: Group, reports: Reports, now: Duration) {
+  for player in 0..max_players {
+    edit asking = @asking_since[player]
+    asking = if askers.has(player) { asking else now } else { none }
+    for peer in 0..max_players {
+      edit connected = @connected_since[player][peer]
+      connected = if reports.delay(player, peer) is not none { connected else now } else { none }
+    }
+  }
+}
+
+pub fn Lobby.ready(self, staying: Group, now: Duration) -> Group {
+  Group.matching(asker => @ready_at(asker, staying) is some(time) and time <= now)
+}
+
+// Whether it's time for a plan that only admits.
+pub fn Lobby.is_due(self, members: Group, now: Duration) -> Bool {
+  @ready(members, now - gathering_time) != nobody
+}
+
+// Returns when `asker` became ready, or will if its links hold.
+fn Lobby.ready_at(self, asker: Player, staying: Group) -> Duration? {
+  var time = try @asking_since[asker]
+  for member in 0..max_players {
+    if staying.has(member) {
+      time = max(time, (try @connected_since[asker][member]) + probation)
+    }
+  }
+
+  time
+}
