@@ -1,6 +1,6 @@
 // Measures one console's links, and exchanges link reports with its peers. Consoles share no clock,
 // so a time is only ever compared with others from the same console.
-import ./group { Player, max_players }
+import ./group { Group, Player, max_players }
 import ./links { Link, Report, Reports }
 
 // A link that has been quiet for this long is down, and a report that hasn't been renewed expires.
@@ -81,6 +81,13 @@ pub fn Monitor.reports(self, now: Duration) -> Reports {
   }
 
   reports
+}
+
+// Returns those whose latest report asks for a seat, unless they're already among `members`.
+pub fn Monitor.askers(self, members: Group) -> Group {
+  Group.matching(
+    player => not members.has(player) and @held[player] is some(held) and held.dated.is_asking
+  )
 }
 
 fn Monitor.live_contact(self, peer: Player, now: Duration) -> Contact? {

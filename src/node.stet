@@ -4,8 +4,9 @@
 // whatever arrives to `receive`.
 import ./choice { is_supported }
 import ./election { Ballot, Ratification, Vote }
-import ./group { Group, Player }
+import ./group { Group, Player, nobody }
 import ./links { Reports }
+import ./lobby { Lobby }
 import ./membership { Gossip, Membership }
 import ./monitor { Monitor, Probe }
 import ./plan { Plan }
@@ -84,7 +85,9 @@ pub type Node {
   wants_seat: Bool = false,
   monitor: Monitor,
   progress: Progress = Progress.new(),
+  lobby: Lobby = Lobby.new(),
   trouble: Trouble? = none,
+  admission_ballots: Int = 0,  // How many it has opened in this session just to let somebody in.
   // When this session's highest ballot was first seen, or was given its plan by this console.
   ballot_since: Duration? = none,
 }
@@ -125,7 +128,7 @@ fn Node.status_by(self, reports: Reports) -> Status {
   reporters = Group.matching(player => plan.reports.has_report_from(player))
   if not reporters.is_majority_of(plan.previous) { return :no_majority }
   if not plan.audience.is_majority_of(plan.previous) { return :unheard }
-  if plan.members == plan.previous { :playing } else { :deciding }
+  if plan.staying == plan.previous { :playing } else { :deciding }
 }
 
 fn Node.unlinked_members(self, reports: Reports) -> Group {
@@ -143,12 +146,14 @@ pub fn Node.tick(edit self, now: Duration, edit events: List<Event>) -> Packet {
   // A plan that it doesn't take over has its own reports, and names it as the first proposer.
   claim @proposed_only_from(@monitor.reports(now), old @membership)
 
-  // It neither opens a ballot nor proposes while its reports have every pair connected.
-  claim if is_supported(
-    (old @membership).members(),
-    (old @membership).members(),
-    @monitor.reports(now),
-  ) {
+  // It neither opens a ballot nor proposes while its reports have every pair connected, and nobody
+  // is asking.
+  claim if @monitor.askers((old @membership).members()) == nobody
+      and is_supported(
+        (old @membership).members(),
+        (old @membership).members(),
+        @monitor.reports(now),
+      ) {
     @membership == old @membership
   }
 
@@ -170,10 +175,15 @@ pub fn Node.tick(edit self, now: Duration, edit events: List<Event>) -> Packet {
 
   reports = @monitor.reports(now)
   @progress.observe(reports, now)
+  @lobby.observe(@monitor.askers(@membership.members()), reports, now)
   match @status_by(reports) {
     :deciding => @campaign(reports, now, edit events)
     :no_majority | :unheard => if @trouble is some(trouble) { @trouble = trouble.paused(now) }
-    :playing | :left | :never_asked | :waiting(_) => @trouble = none
+    :playing => {
+      @trouble = none
+      if @lobby.is_due(@membership.members(), now) { @admit(reports, now, edit events) }
+    }
+    :left | :never_asked | :waiting(_) => @trouble = none
   }
 
   probe = if @is_asking() { @monitor.request(now) } else { @monitor.probe(now) }
@@ -236,14 +246,12 @@ fn Node.campaign(edit self, reports: Reports, now: Duration, edit events: List<E
   claim @proposed_only_from(reports, old @membership)
 
   plan = @best_plan(reports)
-  var trouble = @trouble else Trouble { best: plan.members, best_since: now, churn_since: now }
-  trouble.observe(plan.members, @progress.is_in_doubt(plan.previous, now), now)
-  is_ballot_running =
-    @ballot_since is some(since) and now - since < ballot_time * (trouble.ballots_opened + 1)
+  var trouble = @trouble else Trouble { best: plan.staying, best_since: now, churn_since: now }
+  trouble.observe(plan.staying, @progress.is_in_doubt(plan.previous, now), now)
   if trouble.is_ripe(now) {
     if @membership.election.can_propose() {
       @propose(plan, now, edit events)
-    } else if not is_ballot_running {
+    } else if not @is_ballot_running(trouble.ballots_opened, now) {
       @open_ballot(now, edit events)
       trouble.ballots_opened += 1
     }
@@ -252,11 +260,30 @@ fn Node.campaign(edit self, reports: Reports, now: Duration, edit events: List<E
   @trouble = trouble
 }
 
+// Campaigns for a plan that removes nobody.
+fn Node.admit(edit self, reports: Reports, now: Duration, edit events: List<Event>) {
+  claim is_own_step(old @membership, @membership) and @membership.remembers(old @membership)
+  claim @bears_out_new(events, old events)
+  claim @proposed_only_from(reports, old @membership)
+
+  if @membership.election.can_propose() {
+    @propose(@best_plan(reports), now, edit events)
+  } else if not @is_ballot_running(@admission_ballots, now) {
+    @open_ballot(now, edit events)
+    @admission_ballots += 1
+  }
+}
+
+fn Node.is_ballot_running(self, ballots_opened: Int, now: Duration) -> Bool {
+  @ballot_since is some(since) and now - since < ballot_time * (ballots_opened + 1)
+}
+
+// Every plan takes in whoever is ready.
 fn Node.propose(edit self, plan: Plan, now: Duration, edit events: List<Event>) {
   claim is_own_step(old @membership, @membership) and @membership.remembers(old @membership)
   claim @bears_out_new(events, old events)
 
-  taken_from = @membership.propose(plan)
+  taken_from = @membership.propose(plan.admitting(@lobby.ready(plan.staying, now)))
   election = @membership.election
   vote = election.stances[election.me].vote else panic("a proposer votes for its own plan")
   events.push(:proposed(@membership.session() + 1, vote, taken_from))
@@ -271,6 +298,7 @@ fn Node.count_votes(edit self, edit events: List<Event>) {
 
 fn Node.reset_timers(edit self) {
   @trouble = none
+  @admission_ballots = 0
   @ballot_since = none
 }
 
@@ -284,7 +312,9 @@ pub spec fn Node.proposed_only_from(self, reports: Reports, before: Membership) 
   if @membership.election.own().vote is some(vote) and vote != before.election.own().vote {
     match before.election.latest_vote() {
       some(earlier) => vote.plan == earlier.plan
-      none => vote.plan.proposer == before.election.me and vote.plan.reports == reports
+      none => vote.plan.proposer == before.election.me
+        and vote.plan.reports == reports
+        and vote.plan.standing == before.standing()
     }
   }
 }

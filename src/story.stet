@@ -11,15 +11,15 @@ const time_width = 8
 
 type Story {
   cast: Cast,
-  plans: List<Plan> = [],     // Those that have been ratified so far.
-  told: Set<Player> = Set(),  // Those who know that they've been removed.
+  plans: List<Plan> = [],  // Those that have been ratified so far.
+  seated: Set<Player>,     // Those who have a seat, as far as they know.
   text: Text = "",
 }
 
 pub fn tell(scenario: Scenario, outcome: Outcome) -> Text {
   names = scenario.names()
   cast = Cast { names }
-  var story = Story { cast }
+  var story = Story { cast, seated: Set.of(scenario.founders().players()) }
   story.add(
     0s,
     "Session 1: {cast.list(scenario.founders().players())}. Host: {cast.name(scenario.host)}.",
@@ -73,9 +73,9 @@ fn Story.add_event(edit self, time: Duration, player: Player, event: Event) {
         @add_ratification(time, player, "Session {session} is ratified AGAIN, differently", won)
       }
 
-      @add_if_removed(time, player, session, "by counting the votes")
+      @add_if_moved(time, player, session, "by counting the votes")
     }
-    :learned(session, from) => @add_if_removed(time, player, session, "from {@cast.name(from)}")
+    :learned(session, from) => @add_if_moved(time, player, session, "from {@cast.name(from)}")
   }
 }
 
@@ -93,10 +93,14 @@ fn Story.add_ratification(
   for line in @cast.explain(plan) { @add_detail(line) }
 }
 
-fn Story.add_if_removed(edit self, time: Duration, player: Player, session: Int, how: Str) {
-  if @plan_of(session).members.has(player) or @told.has(player) { return }
-  @told.add(player)
-  @add(time, "{@cast.name(player)} finds out {how}, and leaves.")
+fn Story.add_if_moved(edit self, time: Duration, player: Player, session: Int, how: Str) {
+  has_seat = @plan_of(session).members.has(player)
+  if has_seat == @seated.has(player) { return }
+  if has_seat { @seated.add(player) } else { @seated.swap_remove(player) }
+  @add(
+    time,
+    "{@cast.name(player)} finds out {how}, and {if has_seat { "joins" } else { "leaves" }}.",
+  )
 }
 
 fn Story.ending(self, console: Node, scenario: Scenario) -> Text {

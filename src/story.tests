@@ -15,7 +15,7 @@ fn told(text: Str, seed: Int = 1) -> Text {
 }
 
 test "the sample scenarios" {
-  name = each("studio", "rivals", "takeover", "split")
+  name = each("studio", "rivals", "takeover", "split", "comeback")
   expect told(sample("{name}.txt")) == sample("{name}.out")
 }
 
@@ -446,4 +446,90 @@ test "an asker whose links keep failing is never ready" {
                 Ivy: waiting to join, not connected with Ann or Cy.
 
     """
+}
+
+// Returns "joins." or "leaves." for each time that `name` finds out.
+fn moves(story: Str, name: Str) -> List<Text> {
+  story.lines()
+    .filter(line => line.contains("  {name} finds out "))
+    .map(line => "{line.cut_last(' ').1 else ""}")
+}
+
+test "a player who comes back stands last" {
+  story = told(
+    "players A B C D\njoin *\nat 2s cut A - *\nat 10s heal * - *\nat 30s cut A - D\nrun 50s",
+    each(1..6),
+  )
+  host = "Host: B, whose worst round trip is 40ms. C's is the same, but B joined first."
+  expect explanations(story) == [
+    ["Staying: B, C and D.", host, "A leaves: the proposer had no recent link report from A."],
+    ["Staying: B, C and D.", "Joining: A.", host],
+    [
+      "Staying: B, C and D.",
+      host,
+      "A leaves: A has no link with D.",
+      "A group with A is just as large, but the tie goes to D, who joined earlier.",
+    ],
+  ]
+  expect story.lines()
+    .any(line => line.starts_with(" 15.") and line.contains("Session 3 is ratified"))
+  expect moves(story, "A") == ["leaves.", "joins.", "leaves."]
+  expect story.contains("  A: waiting to join, not connected with D.\n")
+}
+
+test "those who ask together are weighed together" {
+  (cut, joining, ending) = each(
+    ("C - D,E", "D and E", "C: waiting to join, not connected with D or E."),
+    ("C - D", "C and E", "D: waiting to join, not connected with C."),
+  )
+  story = told("players A B\nguests C D E\ncut {cut}\nat 2s join C,D,E\nrun 30s", each(1..6))
+  expect explanations(story).map(lines => lines[1]) == ["Joining: {joining}."]
+  expect story.contains("proposes session 2, with {joining}.\n") and story.contains("2 of 2 votes")
+  expect story.contains("  {ending}\n")
+}
+
+test "a newcomer may host" {
+  story = told(
+    "players A B C\nguests D\ndelay * - * 50ms\ndelay D - * 10ms\nat 2s join D\nrun 30s",
+    each(1..6),
+  )
+  expect explanations(story) == [
+    [
+      "Staying: A, B and C.",
+      "Joining: D.",
+      "Host: D, whose worst round trip is 20ms. A's is 100ms.",
+    ],
+  ]
+  expect story.ends_with("A, B, C and D: playing in session 2, hosted by D.\n")
+}
+
+// D only knows of E through the others' relays.
+test "a plan that removes somebody takes in whoever is ready, whoever proposes it" {
+  early_ballot = each("", "propose A", "propose D")
+  story = told(
+    "players A B C D\nguests E\ncut D - E\njoin E\nat 10s cut D - B,C\nrun 30s\n{early_ballot}",
+    each(1..6),
+  )
+  expect story.contains("proposes session 2, with E, without D.\n")
+  expect explanations(story) == [
+    [
+      "Staying: A, B and C.",
+      "Joining: E.",
+      "Host: A, whose worst round trip is 40ms. B's is the same, but A joined first.",
+      "D leaves: D has no link with B or C.",
+      "The largest group with D has 2, and 3 stay.",
+    ],
+  ]
+}
+
+test "a session grows from one player, and the earlier newcomer wins a tie" {
+  story = told(
+    "players A\nguests B C\nat 1s join C\nat 15s join B\nat 30s cut B - C\nrun 50s",
+    each(1..6),
+  )
+  [second, third, fourth] = explanations(story) else panic("there are three new sessions")
+  expect second[1] == "Joining: C."
+    and story.contains("Session 2 is ratified: A counts 1 of 1 votes")
+  expect third[1] == "Joining: B." and story.contains("counts 2 of 2 votes")
+  expect fourth[3] == "A group with B is just as large, but the tie goes to C, who joined earlier."
 }
