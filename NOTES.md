@@ -45,8 +45,8 @@
   A console's majority has to both hear it and be heard by it, by any route.
 - A player whose report hasn't been renewed for 1s, by any route, can't be in the new group.
 - No plan is proposed while two members who don't connect came apart in the last 2s, or came a step
-  closer in the last 3s. The steps are an end's first report, hearing the peer, and learning that
-  it's heard.
+  closer in the last 3s. The steps are an end's first report, hearing the peer, learning that it's
+  heard, and joining the session.
 - Any packet ends a link's silence, even one that a newer packet has overtaken.
 - On quick links, of up to 300ms each way, a single outage of up to 2s removes nobody.
 - Until a packet arrives, no console can tell a slow link from a cut one, so rule 6 has an edge at

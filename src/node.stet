@@ -208,17 +208,18 @@ pub fn Node.receive(
 
   sender = packet.probe.sender
   session = @membership.session()
+  members = @membership.members()
   ballot = @membership.election.ballot()
   @membership.hear(packet.gossip)
   if @membership.session() > session {
     events.push(:learned(@membership.session(), sender))
-    @reset_timers()
   } else if @membership.election.ballot() > ballot {
     @ballot_since = now
   }
 
   spec between = @membership
   @count_votes(edit events)
+  if @membership.session() > session { @begin_session(members, now) }
   if @membership.members().has(sender) or packet.probe.is_request() {
     @monitor.receive(packet.probe, now)
   }
@@ -293,13 +294,15 @@ fn Node.propose(edit self, plan: Plan, now: Duration, edit events: List<Event>) 
 fn Node.count_votes(edit self, edit events: List<Event>) {
   won = @membership.count_votes() else return
   events.push(:ratified(@membership.session(), won))
-  @reset_timers()
 }
 
-fn Node.reset_timers(edit self) {
+fn Node.begin_session(edit self, previous: Group, now: Duration) {
   @trouble = none
   @admission_ballots = 0
   @ballot_since = none
+  for member in @membership.members().players() {
+    if not previous.has(member) { @progress.welcome(member, now) }
+  }
 }
 
 fn Node.best_plan(self, reports: Reports) -> Plan {

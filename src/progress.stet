@@ -41,6 +41,16 @@ pub fn Progress.observe(edit self, reports: Reports, now: Duration) {
   }
 }
 
+// A ratified plan shows its newcomers connected, and the news can outrun the reports that it came
+// from. So where a newcomer's link still looks broken from here, joining counts as a step forward.
+pub fn Progress.welcome(edit self, newcomer: Player, now: Duration) {
+  for peer in 0..max_players {
+    if @apart_since[newcomer][peer] is none { continue }
+    edit end = @ends[newcomer][peer]
+    end = LinkEnd { stage: end?.stage else stage_of(:silent), advanced: now }
+  }
+}
+
 // Whether two of `members` don't connect, but have only just come apart or come a step closer.
 pub fn Progress.is_in_doubt(self, members: Group, now: Duration) -> Bool {
   players = members.players()

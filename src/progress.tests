@@ -45,3 +45,13 @@ test "nobody waits for a pair that has connected, or for a player who has left" 
   expect doubt_after([reporting(:one_way), reports_without([])]) == 0s
   expect doubt_after([reporting(:one_way)], group_of([0, 2])) == 0s
 }
+
+test "joining is a step forward for a link that still looks broken, but not for one that works" {
+  (before, doubt) = each((reporting(:one_way), 3s), (reports_without([]), 2s))
+  var progress = Progress.new()
+  progress.observe(before, 0s)
+  progress.welcome(0, 10s)
+  progress.observe(reporting(:one_way), 10s)
+  expect progress.is_in_doubt(first_players(3), 10s + doubt - 1ms)
+  expect not progress.is_in_doubt(first_players(3), 10s + doubt)
+}

@@ -327,3 +327,47 @@ test "one failure leaves exactly the best group that the real links allow" (
   best = groups.sorted_by(members => (-members.size, members))[0]
   expect rosters == [best]
 }
+
+// B, C and D are a majority of session 2. F tells them of it 2.7s before they hear that E connects.
+test "a newcomer stays, though the news that it has joined outruns its reports" {
+  lines = """
+    guests B C D E F
+    cut F > A,E
+    cut E > F
+    delay A,E > B,C,D 2800ms
+    delay B,C,D > E 2s
+    join F
+    at 5s join B,C,D
+    at 7800ms join E
+    run 25s
+    """
+
+  expect play(lines, each(1..4), players: 1).rosters() == [first_players(5)]
+}
+
+// Makes guests of all but the first `players`, who each ask at a time of their own.
+fn guests_asking(edit rng: random.Rng, players: Int, consoles: Int) -> Text {
+  guests = names[players..consoles]
+  var lines = "guests {guests.join(" ")}\n"
+  for guest in guests { lines += "at {rng.below(6000)}ms join {guest}\n" }
+  lines
+}
+
+test "every guest joins and nobody leaves, on slow links or through an outage of 2s" (
+  seed: u32,
+  consoles: Players,
+) {
+  var rng = random.new(seed)
+  players = rng.between(1, consoles - 1)
+  (slowest_ms, length) = [(2800, 150s), (1300, 90s), (300, 30s)][rng.below(3)]
+  var lines = guests_asking(edit rng, players, consoles)
+  lines += uneven_links(edit rng, consoles, slowest_ms, has_jitter: slowest_ms <= 1300)
+  if slowest_ms == 300 {
+    start = rng.below(12_000)
+    lines += "at {start}ms cut {random_links(edit rng, consoles)}\nat {start + 2000}ms heal * - *\n"
+  }
+
+  outcome = play("{lines}run {length}", seed, players)
+  expect outcome.plans().all(ratified => ratified.leavers() == [])
+  expect outcome.nodes.all(console => console.membership.members() == first_players(consoles))
+}
