@@ -48,6 +48,7 @@ pub fn best_group(pool: Group, reports: Reports, standing: Standing) -> Group {
     }
 
     candidate = Group { bits: u8(bits) }
+    if not candidate.is_within(pool) { continue }
     if candidate.outranks(best, standing) and can_stay(candidate, pool, reports) {
       best = candidate
     }

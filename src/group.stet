@@ -18,6 +18,12 @@ pub fn Group.size(self) -> Int {
   @bits.count_ones()
 }
 
+pub fn Group.is_within(self, whole: Group) -> Bool {
+  claim result == every player: Player { whole.has(player) or not @has(player) }
+
+  @bits & ~whole.bits == 0
+}
+
 // Returns the group of all players who pass the test.
 pub fn Group.matching(is_in: pure fn(Player) -> Bool) -> Group {
   claim every player: Player { result.has(player) == is_in(player) }
