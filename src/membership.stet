@@ -5,13 +5,16 @@ import ./group { Group, Player, Standing }
 import ./plan { Plan }
 
 // The founders play session 1, and `history[n]` ended session n + 1 and began session n + 2.
-pub type Membership { pub readonly history: List<Ratification>, pub readonly election: Election }
+// Players who keep coming back make it long, so packets share it instead of copying it.
+pub type History = Frozen<List<Ratification>>
+
+pub type Membership { pub readonly history: History, pub readonly election: Election }
 
 // What a console tells the others. The stances are about the session that follows the history.
-pub type Gossip { pub readonly history: List<Ratification>, pub readonly stances: Stances }
+pub type Gossip { pub readonly history: History, pub readonly stances: Stances }
 
 pub fn Membership.new(me: Player, founders: Group) -> Membership {
-  Membership { history: [], election: Election.new(me, founders) }
+  Membership { history: Frozen.of(List<Ratification>()), election: Election.new(me, founders) }
 }
 
 pub fn Membership.session(self) -> Int { @history.size + 1 }
@@ -46,7 +49,7 @@ pub spec fn Membership.remembers(self, before: Membership) -> Bool {
 // A console that has left no longer votes, or passes votes on.
 pub fn Membership.hear(edit self, gossip: Gossip) {
   if gossip.history.size > @history.size {
-    @history.extend(gossip.history[@history.size..])
+    @history.edit_value(known => known.extend(gossip.history[known.size..]))
     @election = Election.new(@election.me, @history[@history.size - 1].vote.plan.members)
   } else if gossip.history.size == @history.size and @is_member() {
     @election.hear(gossip.stances)
@@ -67,7 +70,7 @@ pub fn Membership.propose(edit self, wanted: Plan) -> Ballot? {
 // Starts the next session, if a majority is known to have voted for it.
 pub fn Membership.count_votes(edit self) -> ignorable Ratification? {
   outcome = try @election.outcome()
-  @history.push(outcome)
+  @history.edit_value(known => known.push(outcome))
   @election = Election.new(@election.me, outcome.vote.plan.members)
   outcome
 }

@@ -30,6 +30,18 @@ run 20m
 END
 grep -q 'A, B, C, D, E, F, G and H: playing in session 1' out
 
+# The players take turns at 300 outages of 5s, and each comes back every time.
+{
+  echo 'players 0 1 2 3 4 5 6 7'
+  echo 'join *'
+  for turn in $(seq 0 299); do
+    echo "at $((turn * 12 + 1))s cut $((turn % 8)) - *"
+    echo "at $((turn * 12 + 6))s heal * - *"
+  done
+} | "$PROGRAM" - > out
+test "$(grep -c 'and joins' out)" = 300
+grep -q '0, 1, 2, 3, 4, 5, 6 and 7: playing in session 601' out
+
 code=0
 echo 'players A A' | "$PROGRAM" - 2> err || code=$?
 test "$code" = 2
