@@ -11,7 +11,8 @@ const gathering_time = 2s
 
 pub type Lobby {
   asking_since: [Duration?; max_players] = [none; max_players],
-  // Each pair is timed by itself, since who stays can change at any moment.
+  // Each pair is timed by itself, since who stays can change at any moment. The higher number is
+  // first.
   connected_since: [[Duration?; max_players]; max_players] = [[none; max_players]; max_players],
 }
 
@@ -21,7 +22,7 @@ pub fn Lobby.observe(edit self, askers: Group, reports: Reports, now: Duration) 
   for player in 0..max_players {
     edit asking = @asking_since[player]
     asking = if askers.has(player) { asking else now } else { none }
-    for peer in 0..max_players {
+    for peer in 0..player {
       edit connected = @connected_since[player][peer]
       connected = if reports.delay(player, peer) is not none { connected else now } else { none }
     }
@@ -41,9 +42,9 @@ pub fn Lobby.is_due(self, members: Group, now: Duration) -> Bool {
 fn Lobby.ready_at(self, asker: Player, staying: Group) -> Duration? {
   var time = try @asking_since[asker]
   for member in 0..max_players {
-    if staying.has(member) {
-      time = max(time, (try @connected_since[asker][member]) + probation)
-    }
+    if not staying.has(member) { continue }
+    connected = try @connected_since[max(asker, member)][min(asker, member)]
+    time = max(time, connected + probation)
   }
 
   time
