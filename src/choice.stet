@@ -25,7 +25,6 @@ pub fn best_group(pool: Group, reports: Reports, standing: Standing) -> Group {
   // Nobody is left out of a pool in which every pair connects.
   claim if is_supported(pool, pool, reports) { result == pool }
 
-  // That's the usual case, on nearly every tick.
   if can_stay(pool, pool, reports) {
     prove every other: Group {
       if is_supported(other, pool, reports) { not other.outranks(pool, standing) }
@@ -57,7 +56,7 @@ pub fn best_group(pool: Group, reports: Reports, standing: Standing) -> Group {
   best
 }
 
-fn can_stay(group: Group, pool: Group, reports: Reports) -> Bool {
+pub fn can_stay(group: Group, pool: Group, reports: Reports) -> Bool {
   claim result == is_supported(group, pool, reports)
 
   for a in 0..max_players {

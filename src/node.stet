@@ -2,7 +2,7 @@
 // vote for to Membership. The caller supplies the clock and the network: it calls `tick` every
 // `tick_interval`, sends the result to every peer unless the console `is_silent`, and passes
 // whatever arrives to `receive`.
-import ./choice { is_supported }
+import ./choice { can_stay, is_supported }
 import ./election { Ballot, Ratification, Vote }
 import ./group { Group, Player, nobody }
 import ./links { Reports }
@@ -124,11 +124,14 @@ fn Node.status_by(self, reports: Reports) -> Status {
   if @is_silent() { return :never_asked }
   if @is_asking() { return :waiting(@unlinked_members(reports)) }
   if not @membership.is_member() { return :left }
+
+  // That's the usual case, and it needs no plan.
+  if can_stay(@membership.members(), @membership.members(), reports) { return :playing }
   plan = @best_plan(reports)
   reporters = Group.matching(player => plan.reports.has_report_from(player))
   if not reporters.is_majority_of(plan.previous) { return :no_majority }
   if not plan.audience.is_majority_of(plan.previous) { return :unheard }
-  if plan.staying == plan.previous { :playing } else { :deciding }
+  :deciding
 }
 
 fn Node.unlinked_members(self, reports: Reports) -> Group {
