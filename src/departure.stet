@@ -42,6 +42,15 @@ pub fn reason_for(leaver: Player, plan: Plan) -> Reason {
     player => plan.previous.has(player) and reports.delay(leaver, player) is not none
   )
   blockers = Group.matching(player => plan.staying.has(player) and not reachable.has(player))
+
+  // Two old members who connect either both hear the vote, or neither does.
+  prove every player: Player {
+    if reachable.has(player) { plan.audience.has(player) == plan.audience.has(leaver) }
+  } by {
+    links.neighbors_are_reached_alike(reports, plan.proposer, leaver, player, plan.previous)
+  }
+
+  proof group.has_somebody(plan.staying)
   if not plan.audience.has(leaver) { return :cannot_hear_vote(blockers) }
   alternative = best_group(reachable, reports, plan.standing)
   proof best_group_has_no_room(plan.staying, leaver, plan.audience, reports, plan.standing)

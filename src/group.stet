@@ -74,16 +74,18 @@ pub fn Standing.is_ahead(self, player: Player, other: Player) -> Bool {
   @cohorts[player] < @cohorts[other] or (@cohorts[player] == @cohorts[other] and player < other)
 }
 
-pub fn Standing.after_joining(self, newcomers: Group) -> Standing {
-  // Newcomers stand behind everyone else, whatever standing they once had.
-  claim every a: Player, b: Player {
-    result.is_ahead(a, b) == match (newcomers.has(a), newcomers.has(b)) {
-      (false, false) => @is_ahead(a, b)
-      (false, true) => true
-      (true, false) => false
-      (true, true) => a < b
-    }
+// Newcomers stand behind everyone else, whatever standing they once had.
+pub spec fn Standing.is_ahead_with(self, newcomers: Group, player: Player, other: Player) -> Bool {
+  match (newcomers.has(player), newcomers.has(other)) {
+    (false, false) => @is_ahead(player, other)
+    (false, true) => true
+    (true, false) => false
+    (true, true) => player < other
   }
+}
+
+pub fn Standing.after_joining(self, newcomers: Group) -> Standing {
+  claim every a: Player, b: Player { result.is_ahead(a, b) == @is_ahead_with(newcomers, a, b) }
 
   last = @cohorts.max() else panic("every player has a cohort")
   var next = self
@@ -132,6 +134,10 @@ pub proof fn whole_outranks_part(whole: Group, some_of: Group) {
   claim if every player: Player { whole.has(player) or not some_of.has(player) } {
     some_of == whole or whole.size() > some_of.size()
   }
+}
+
+pub proof fn has_somebody(group: Group) {
+  claim group == nobody or any player in 0..max_players { group.has(player) }
 }
 
 pub spec fn Group.plus(self, player: Player) -> Group {

@@ -100,6 +100,18 @@ pub spec fn Reports.reaches(self, speaker: Player, listener: Player, pool: Group
   }
 }
 
+pub proof fn neighbors_are_reached_alike(
+  reports: Reports,
+  speaker: Player,
+  a: Player,
+  b: Player,
+  pool: Group,
+) {
+  claim if pool.has(a) and pool.has(b) and reports.delay(a, b) is not none {
+    reports.reaches(speaker, a, pool) == reports.reaches(speaker, b, pool)
+  }
+}
+
 spec fn Reports.vouches(self, reporter: Player, peer: Player) -> Bool {
   @by_player[reporter] is some(report) and (reporter == peer or report[peer] is :two_way(_))
 }

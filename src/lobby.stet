@@ -19,6 +19,8 @@ pub type Lobby {
 pub fn Lobby.new() -> Lobby { Lobby {} }
 
 pub fn Lobby.observe(edit self, askers: Group, reports: Reports, now: Duration) {
+  claim every player: Player { @has_asker(player) == askers.has(player) }
+
   for player in 0..max_players {
     edit asking = @asking_since[player]
     asking = if askers.has(player) { asking else now } else { none }
@@ -35,6 +37,10 @@ pub fn Lobby.ready(self, staying: Group, now: Duration) -> Group {
 
 // Whether it's time for a plan that only admits.
 pub fn Lobby.is_due(self, members: Group, now: Duration) -> Bool {
+  claim if result {
+    any player in 0..max_players { @has_asker(player) }
+  }
+
   @ready(members, now - gathering_time) != nobody
 }
 
@@ -49,3 +55,5 @@ fn Lobby.ready_at(self, asker: Player, staying: Group) -> Duration? {
 
   time
 }
+
+pub spec fn Lobby.has_asker(self, player: Player) -> Bool { @asking_since[player] is not none }

@@ -1,6 +1,6 @@
 // One console's record of the sessions so far, and its part in electing the next. Each session's
 // members are the electorate for its successor. Nothing here depends on time.
-import ./election { Ballot, Election, Ratification, Stances }
+import ./election { Ballot, Election, Ratification, Stance, Stances }
 import ./group { Group, Player, Standing }
 import ./plan { Plan }
 
@@ -9,6 +9,9 @@ import ./plan { Plan }
 pub type History = Frozen<List<Ratification>>
 
 pub type Membership { pub readonly history: History, pub readonly election: Election }
+  // A console with no seat has no promise or vote to send, of its own or anybody else's.
+  claim @election.electorate.has(@election.me)
+    or every stance in @election.stances { stance == Stance {} }
 
 // What a console tells the others. The stances are about the session that follows the history.
 pub type Gossip { pub readonly history: History, pub readonly stances: Stances }

@@ -117,9 +117,11 @@ fn Node.status_by(self, reports: Reports) -> Status {
     if side.has(@membership.election.me)
         and not side.is_majority_of(@membership.members())
         and reports.is_cut_off(side, @membership.members()) {
-      result is not :deciding
+      result is not :deciding | :playing
     }
   }
+
+  claim @membership.is_member() or result is not :deciding | :playing
 
   if @is_silent() { return :never_asked }
   if @is_asking() { return :waiting(@unlinked_members(reports)) }

@@ -29,7 +29,7 @@ pub type Plan {
 
   // Every pair connects both ways, and no such group in the audience is larger or wins the tie.
   // Askers don't come into it, so nobody leaves to make room for them.
-  claim is_supported(@staying, @previous, @reports)
+  claim @staying != nobody and is_supported(@staying, @previous, @reports)
   claim every other: Group {
     if is_supported(other, @audience, @reports) { not other.outranks(@staying, @standing) }
   }
@@ -50,7 +50,7 @@ pub type Plan {
     if is_supported(other, @ready, @reports) { not other.outranks(@joining, Standing {}) }
   }
 
-  claim is_best_host(@host, @members, @reports, @standing.after_joining(@joining))
+  claim is_best_host(@host, @members, @reports, @standing, @joining)
 
 // Returns a plan that admits nobody, or none unless `proposer` is in `previous` and has reported.
 pub fn Plan.of(previous: Group, standing: Standing, proposer: Player, reports: Reports) -> Plan? {
@@ -79,7 +79,7 @@ pub fn Plan.of(previous: Group, standing: Standing, proposer: Player, reports: R
 
   staying = best_group(audience, reports, standing)
   prove is_supported(nobody.plus(proposer), audience, reports)
-  host = try best_host(staying, staying, reports, standing)
+  host = try best_host(staying, reports, standing, nobody)
   Plan {
     previous,
     standing,
@@ -114,8 +114,7 @@ pub fn Plan.admitting(self, askers: Group) -> Plan {
   )
   joining = best_group(ready, @reports, Standing {})
   members = Group.matching(player => @staying.has(player) or joining.has(player))
-  host = best_host(members, members, @reports, @standing.after_joining(joining))
-    else panic("somebody stays")
+  host = best_host(members, @reports, @standing, joining) else panic("somebody stays")
 
   Plan { ..self, ready, joining, members, host }
 }
@@ -150,23 +149,28 @@ pub fn worst_delay(player: Player, group: Group, reports: Reports) -> Duration {
 
 // The host is a member. Every other member has a higher worst-case delay, or has the same and
 // joined later.
-pub spec fn is_best_host(host: Player, group: Group, reports: Reports, standing: Standing) -> Bool {
+pub spec fn is_best_host(
+  host: Player,
+  group: Group,
+  reports: Reports,
+  standing: Standing,
+  newcomers: Group,
+) -> Bool {
   lowest = worst_delay(host, group, reports)
   group.has(host) and every other in 0..max_players {
     if group.has(other) {
       worst = worst_delay(other, group, reports)
-      lowest < worst or (lowest == worst and not standing.is_ahead(other, host))
+      lowest < worst or (lowest == worst and not standing.is_ahead_with(newcomers, other, host))
     }
   }
 }
 
-// Returns the one of `candidates` who should host `group`.
-pub fn best_host(candidates: Group, group: Group, reports: Reports, standing: Standing) -> Player? {
+fn best_host(group: Group, reports: Reports, standing: Standing, newcomers: Group) -> Player? {
   claim match result {
-    some(host) => candidates != group or is_best_host(host, group, reports, standing)
-    none => every player in 0..max_players { not candidates.has(player) }
+    some(host) => is_best_host(host, group, reports, standing, newcomers)
+    none => every player in 0..max_players { not group.has(player) }
   }
 
-  candidates.players()
-    .min_by(player => (worst_delay(player, group, reports), standing.cohorts[player]))
+  cohorts = standing.after_joining(newcomers).cohorts
+  group.players().min_by(player => (worst_delay(player, group, reports), cohorts[player]))
 }

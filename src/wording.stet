@@ -2,7 +2,7 @@
 // leaves.
 import ./departure { Faults, faults_of, reason_for }
 import ./group { Group, Player, nobody }
-import ./plan { Plan, best_host, worst_delay }
+import ./plan { Plan, worst_delay }
 
 // The players' names.
 pub data Cast { names: [Text] }
@@ -33,9 +33,11 @@ pub fn Cast.explain(self, plan: Plan) -> List<Text> {
 }
 
 fn Cast.explain_host(self, plan: Plan) -> Text {
-  others = Group.matching(player => plan.members.has(player) and player != plan.host)
-  runner_up = best_host(others, plan.members, plan.reports, plan.next_standing())
-    else return "Host: {@name(plan.host)}, who is alone."
+  others = plan.members.players().filter(member => member != plan.host)
+  cohorts = plan.next_standing().cohorts
+  runner_up = others.min_by(
+    member => (worst_delay(member, plan.members, plan.reports), cohorts[member])
+  ) else return "Host: {@name(plan.host)}, who is alone."
 
   best = worst_delay(plan.host, plan.members, plan.reports)
   next_best = worst_delay(runner_up, plan.members, plan.reports)
