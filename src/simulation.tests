@@ -371,3 +371,33 @@ test "every guest joins and nobody leaves, on slow links or through an outage of
   expect outcome.plans().all(ratified => ratified.leavers() == [])
   expect outcome.nodes.all(console => console.membership.members() == first_players(consoles))
 }
+
+test "askers on flapping links neither hurry a removal nor put it off" (seed: u32) {
+  var rng = random.new(seed), lines = "guests E F G\nat 4s cut C - D\nrun 9s\n"
+  for _ in 0..3 {
+    (links, start) = ("{names[rng.between(4, 6)]} - {names[rng.below(4)]}", rng.below(7000))
+    lines += "at {start}ms cut {links}\nat {start + 1500}ms heal {links}\n"
+  }
+
+  proposed_at = [lines, "{lines}at 2s join *"].map(
+    text => play(text, seed, 4).timeline
+      .first_where(entry => entry.what is :event(_, :proposed(_, _, _)))?.time
+  )
+  expect proposed_at[0] is not none and proposed_at[1] == proposed_at[0]
+}
+
+test "after any storm has healed, everyone who asks is back" (seed: u32, consoles: Players) {
+  var rng = random.new(seed)
+  players = rng.between(1, consoles - 1)
+  var lines = "{guests_asking(edit rng, players, consoles)}at {rng.below(30_000)}ms join *\n"
+  lines += "loss * - * {rng.below(70)}%\njitter * - * {rng.below(400)}ms\n"
+  for _ in 0..rng.between(1, 12) {
+    (links, start) = (random_links(edit rng, consoles), rng.below(25_000))
+    lines += "at {start}ms cut {links}\nat {start + rng.below(8000)}ms heal {links}\n"
+    lines += "at {rng.below(30_000)}ms propose {names[rng.below(consoles)]}\n"
+  }
+
+  outcome = play("{lines}at 33s loss * - * 0%\nrun 60s", seed, players)
+  expect outcome.plans().all(ratified => ratified.members != ratified.previous)
+  expect outcome.nodes.all(console => console.membership.members() == first_players(consoles))
+}

@@ -1,5 +1,5 @@
 import random
-import ./wiring { Wiring, staying_line }
+import ./wiring { Wiring, joining_line, staying_line }
 
 // Each NAME.txt in scenarios/ has its story in NAME.out.
 const samples = embed "../scenarios/"
@@ -532,4 +532,47 @@ test "a session grows from one player, and the earlier newcomer wins a tie" {
     and story.contains("Session 2 is ratified: A counts 1 of 1 votes")
   expect third[1] == "Joining: B." and story.contains("counts 2 of 2 votes")
   expect fourth[3] == "A group with B is just as large, but the tie goes to C, who joined earlier."
+}
+
+test "the story matches the real links as guests join, players leave, and they all come back" (
+  seed: u32,
+  consoles: Players,
+) {
+  var rng = random.new(seed)
+  guests = rng.below(consoles)
+  var links = Wiring.new(consoles - guests, guests)
+  var members = copy links.everyone()[..consoles - guests], expected = List<List<Text>>()
+  for round in 0..5 {
+    time = round * 9s
+    links.set_delays(time, [5ms, 20ms, 35ms, 90ms], edit rng)
+    match round {
+      0 => links.break_outside(time, members, edit rng)
+      2 => links.heal(time)
+      else => links.break_links(time, edit rng)
+    }
+
+    proposer = links.proposer(members) else break
+    staying = links.groups(proposer, members)[0]
+    joining = links.joiners(staying, members)
+    if staying + joining == members { continue }
+    var lines: List<Text> = [staying_line(staying)]
+    if joining.size > 0 { lines.push(joining_line(joining)) }
+    leavers = members.filter(player => not staying.has(player)).sorted()
+    reasons =
+      leavers.flat_map(leaver => links.departure_lines(leaver, proposer, members, joining.size > 0))
+    expected.push(lines + [links.host_line(staying + joining)] + reasons)
+    members = staying + joining
+  }
+
+  expect explanations(told("{links.script}join *\nrun 45s", seed)) == expected
+}
+
+test "an asker that's admitted and removed unawares only finds out when it next joins" {
+  lines = "players A B C\nguests D\njoin D\nat 5s cut D - *\n"
+  missed = told("{lines}run 12s")
+  expect explanations(missed).size == 2
+  expect missed.ends_with(
+    "D: waiting to join, not connected with A, B or C, and unaware of session 2.\n"
+  )
+  expect moves(told("{lines}at 12s heal D - *"), "D") == ["joins."]
 }

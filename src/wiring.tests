@@ -1,5 +1,6 @@
 // A scenario's real links, and what the story should say of them. It's a model for tests, so it
-// shares nothing with the consoles, the reports or the wording.
+// shares nothing with the consoles, the reports or the wording. A list of members is in order of
+// standing, with the longest-standing first.
 import random
 
 const names = ["A", "B", "C", "D", "E", "F", "G", "H"]
@@ -12,8 +13,13 @@ pub type Wiring {
   delays: [[Duration; 8]; 8] = [[20ms; 8]; 8],  // By sender, and then by receiver.
 }
 
-pub fn Wiring.new(players: Int) -> Wiring {
-  Wiring { script: "players {names[..players].join(" ")}\n", players }
+pub fn Wiring.new(players: Int, guests: Int = 0) -> Wiring {
+  var script = "players {names[..players].join(" ")}\n"
+  if guests > 0 {
+    script += "guests {names[players..players + guests].join(" ")}\n"
+  }
+
+  Wiring { script, players: players + guests }
 }
 
 pub fn Wiring.everyone(self) -> List<Int> { List.filled_by(@players, player => player) }
@@ -57,6 +63,24 @@ pub fn Wiring.deafen_minority(edit self, time: Duration, edit rng: random.Rng) {
   }
 }
 
+// Cuts a few directions of the links that have an end outside `members`.
+pub fn Wiring.break_outside(edit self, time: Duration, members: [Int], edit rng: random.Rng) {
+  for from in @everyone() {
+    @cut(
+      time,
+      [from],
+      @everyone().filter(
+        to => to != from and not (members.has(from) and members.has(to)) and rng.chance(0.08)
+      ),
+    )
+  }
+}
+
+pub fn Wiring.heal(edit self, time: Duration) {
+  @cuts = Set()
+  @script += "at {time} heal * - *\n"
+}
+
 fn Wiring.cut(edit self, time: Duration, senders: [Int], receivers: [Int]) {
   for from in senders {
     for to in receivers {
@@ -95,28 +119,41 @@ pub fn Wiring.proposer(self, members: [Int]) -> Int? {
 
 // Returns each fully connected group that `proposer` can know of and reach, with the best first.
 pub fn Wiring.groups(self, proposer: Int, members: [Int]) -> List<List<Int>> {
+  @groups_within(@heard_by(proposer, members).filter(player => @reaches(proposer, player, members)))
+}
+
+// Returns those who join `staying`, if everyone outside `members` has long been asking.
+pub fn Wiring.joiners(self, staying: [Int], members: [Int]) -> List<Int> {
+  ready = @everyone().filter(asker => not members.has(asker) and @connects(asker, staying))
+  @groups_within(ready)[0]
+}
+
+fn Wiring.connects(self, player: Int, peers: [Int]) -> Bool {
+  peers.all(peer => @hears(peer, player) and @hears(player, peer))
+}
+
+fn Wiring.groups_within(self, pool: [Int]) -> List<List<Int>> {
   var groups: List<List<Int>> = [[]]
-  for player in @heard_by(proposer, members) {
-    if not @reaches(proposer, player, members) { continue }
+  for player in pool {
     for known in copy groups {
-      if known.all(peer => @hears(peer, player) and @hears(player, peer)) {
-        groups.push(known + [player])
-      }
+      if @connects(player, known) { groups.push(known + [player]) }
     }
   }
 
-  groups.sorted_by(players => (-players.size, players))
+  groups.sorted_by(players => (-players.size, pool.map(player => not players.has(player))))
 }
 
 pub fn staying_line(staying: [Int]) -> Text { "Staying: {listed(staying, "and")}." }
+pub fn joining_line(joining: [Int]) -> Text { "Joining: {listed(joining, "and")}." }
 
 // Returns the players in a line that `staying_line` could have written.
 pub fn Wiring.staying_in(self, line: Str) -> List<Int> {
   @everyone().filter(player => line.contains(" {names[player]}"))
 }
 
-pub fn Wiring.host_line(self, staying: [Int]) -> Text {
-  ranking = staying.map(player => (@worst_round_trip(player, staying), player)).sorted()
+pub fn Wiring.host_line(self, group: [Int]) -> Text {
+  ranking =
+    group.map(player => (@worst_round_trip(player, group), player)).sorted_by(((worst, _)) => worst)
   (best, host) = ranking[0]
   (next_best, runner_up) = ranking.get(1) else return "Host: {names[host]}, who is alone."
   start = "Host: {names[host]}, whose worst round trip is {best}. {names[runner_up]}'s is"
@@ -129,7 +166,13 @@ fn Wiring.worst_round_trip(self, player: Int, group: [Int]) -> Duration {
   peers.map(peer => @delays[player][peer] + @delays[peer][player]).max() else 0s
 }
 
-pub fn Wiring.departure_lines(self, leaver: Int, proposer: Int, members: [Int]) -> List<Text> {
+pub fn Wiring.departure_lines(
+  self,
+  leaver: Int,
+  proposer: Int,
+  members: [Int],
+  has_joiners: Bool = false,
+) -> List<Text> {
   groups = @groups(proposer, members)
   (name, staying) = (names[leaver], groups[0])
   if not @reaches(leaver, proposer, members) {
@@ -155,11 +198,13 @@ pub fn Wiring.departure_lines(self, leaver: Int, proposer: Int, members: [Int]) 
   rival = groups.first_where(players => players.has(leaver)) else panic("it could stay alone")
 
   // The player who settles a tie is the longest-standing one who is in only one of the two groups.
-  senior = @everyone().find_where(player => staying.has(player) != rival.has(player))
+  senior = members.first_where(player => staying.has(player) != rival.has(player))
     else panic("the leaver is in only one")
 
   comparison = if rival.size == staying.size {
     "A group with {name} is just as large, but the tie goes to {names[senior]}, who joined earlier."
+  } else if has_joiners {
+    "The largest group with {name} has {rival.size}, and {staying.size} stay."
   } else {
     "The largest group with {name} has {rival.size}, and this one has {staying.size}."
   }
@@ -169,7 +214,7 @@ pub fn Wiring.departure_lines(self, leaver: Int, proposer: Int, members: [Int]) 
 
 fn listed(players: [Int], conjunction: Str) -> Text {
   var text = ""
-  for at, player in players {
+  for at, player in players.sorted() {
     if at > 0 {
       text += if at == players.size - 1 { " {conjunction} " } else { ", " }
     }
