@@ -30,6 +30,7 @@
   for 3s on end. That can include time before it was removed, but it's never ready before it asks.
 - A plan that removes nobody waits until some asker has been ready for 2s. One that removes somebody
   waits by the members' links alone, and takes in whoever is ready.
+- A console that's alone in its session counts its own vote when the next packet arrives.
 - A guest listens before it asks, so it may know of later sessions than the first.
 - A leaver who has a report and can't hear the vote is told so, in place of the comparison of groups,
   even if it would have left anyway. Its broken links are still named first.
@@ -60,6 +61,7 @@
   Whoever's link is down at that moment can be removed, even if it's only down for 2s. Heavy loss
   does the same: eight players usually lose somebody within a minute at 70%, but not at 60%.
 - A ballot gets 2s before a console outbids it, and 2s more for each that the console has opened.
+  Ballots that only admit are counted apart from those that remove.
 - `propose` opens a ballot, but its plan still waits as any other does.
 - A player who is about to be removed votes, and may be the proposer. One who has left, and isn't
   asking, only passes on the ratified sessions.
