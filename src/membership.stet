@@ -25,6 +25,13 @@ pub fn Membership.members(self) -> Group { @election.electorate }
 pub fn Membership.is_member(self) -> Bool { @members().has(@election.me) }
 
 pub fn Membership.standing(self) -> Standing {
+  claim every a: Player, b: Player {
+    result.is_ahead(a, b) == match @history.last() {
+      some(won) => won.vote.plan.standing.is_ahead_with(won.vote.plan.joining, a, b)
+      none => a < b
+    }
+  }
+
   @history.last()?.vote.plan.next_standing() else Standing {}
 }
 
