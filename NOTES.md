@@ -32,8 +32,8 @@
   waits by the members' links alone, and takes in whoever is ready.
 - A console that's alone in its session counts its own vote when the next packet arrives.
 - A guest listens before it asks, so it may know of later sessions than the first.
-- A leaver who has a report and can't hear the vote is told so, in place of the comparison of groups,
-  even if it would have left anyway. Its broken links are still named first.
+- A leaver who has a report and can't hear the vote is told so, in place of the comparison of
+  groups, even if it would have left anyway. Its broken links are still named first.
 - Of two equally large groups, the one wins that has the longest-standing player who is in only one
   of them.
 - A delay is the slower of a pair's two round trips. A tie for host goes to the longer-standing
@@ -52,14 +52,14 @@
 - On quick links, of up to 300ms each way, a single outage of up to 2s removes nobody.
 - Until a packet arrives, no console can tell a slow link from a cut one, so rule 6 has an edge at
   about 3s each way, which is what a cut link gets. A link is working if it has a steady delay of up
-  to 2.8s, or if its delay varies and every packet arrives within 1.3s. One that takes 3.5s is treated
-  as cut. In between, it depends on the consoles' timing and the other links.
+  to 2.8s, or if its delay varies and every packet arrives within 1.3s. One that takes 3.5s is
+  treated as cut. In between, it depends on the consoles' timing and the other links.
 - If flapping links put off a plan for 10s, in that way or by changing the best group, the latest
   one is proposed. Time without a majority doesn't count toward those 10s, and they only start
   again if the majority is gone for 10s on end.
-- Brief faults on different links add up, if they overlap for 10s so that the session is never whole.
-  Whoever's link is down at that moment can be removed, even if it's only down for 2s. Heavy loss
-  does the same: eight players usually lose somebody within a minute at 70%, but not at 60%.
+- Brief faults on different links add up, if they overlap for 10s so that the session is never
+  whole. Whoever's link is down at that moment can be removed, even if it's only down for 2s. Heavy
+  loss does the same: eight players usually lose somebody within a minute at 70%, but not at 60%.
 - A ballot gets 2s before a console outbids it, and 2s more for each that the console has opened.
   Ballots that only admit are counted apart from those that remove.
 - `propose` opens a ballot, but its plan still waits as any other does.

@@ -232,7 +232,7 @@ pub fn Node.receive(
   proof_only(between)
 }
 
-// Opens a ballot at once. Its plan still has to wait until the trouble is ripe.
+// Opens a ballot at once. Its plan still has to wait until trouble is ripe or an asker is due.
 pub fn Node.open_ballot(edit self, now: Duration, edit events: List<Event>) {
   claim is_own_step(old @membership, @membership) and @membership.remembers(old @membership)
   claim @bears_out_new(events, old events)
