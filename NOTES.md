@@ -1,10 +1,12 @@
 # Notes
 
 ## Open questions about the spec
-- **What's told of an asker that's admitted and removed before it hears of either?** It never takes
-  its seat, so it gets no `finds out` line. Both sessions are still explained.
-- **Should the refusal of an unknown step list `join`?** It doesn't, since a scenario with neither
-  `guests` nor `join` has to print exactly what it did.
+- **Does a change of host begin a new session?** It does, since one session number never has two
+  hosts. So it takes a majority, and the story shows its ballot before it tells of the move.
+- **Does a change of host take in askers who are ready?** It doesn't, since it's only a change of
+  host. They join when they would have, and the host is then chosen again.
+- **What's the worst round trip of a member with a broken link?** It isn't known, so that member
+  doesn't count as the lowest. The host is judged by the links that it still has.
 
 ## Rules that must always hold
 1. One session number never has two different rosters or hosts, on any console.
@@ -14,12 +16,16 @@
    agreed reports.
 4. No larger group of such old members could have stayed, and a tie favors the longer-standing
    players. So no plan removes a member to make room for askers.
-5. Nobody in the group has a lower worst-case delay than its host.
+5. Nobody in a ratified group has a lower worst-case delay than its host, by the agreed reports.
 6. Nobody, not even a newcomer, is removed from a session whose links have all kept working. When
    links stay broken and a majority can still pass messages around, the session moves on.
 7. Everyone who is removed gets a reason, which is true of the agreed reports.
 8. Only ready askers join, and no larger set of them could have.
 9. An asker never votes, proposes, counts toward a majority, or carries members' reports or votes.
+10. Unless somebody leaves or joins, hosting never moves for less than the `rehost` margin, or for a
+    spike of 2s on otherwise quick links. Without a margin, it doesn't move at all.
+11. While the players stay the same and their delays are steady, hosting moves once at most.
+12. A change of host leaves everyone their seat and their standing.
 
 ## Other rules
 - Each hop of a route goes by the listener's report alone. So a member with no recent report isn't a
@@ -28,8 +34,9 @@
   together, rank in the order of the `players` and `guests` lines.
 - An asker is ready once the proposer's reports have shown it connected with each player who stays
   for 3s on end. That can include time before it was removed, but it's never ready before it asks.
-- A plan that removes nobody waits until some asker has been ready for 2s. One that removes somebody
+- A plan that only admits waits until some asker has been ready for 2s. One that removes somebody
   waits by the members' links alone, and takes in whoever is ready.
+- An asker that never takes its seat gets no `finds out` line. Both sessions are still explained.
 - A console that's alone in its session counts its own vote when the next packet arrives.
 - A guest listens before it asks, so it may know of later sessions than the first.
 - A leaver who has a report and can't hear the vote is told so, in place of the comparison of
@@ -39,7 +46,9 @@
 - A delay is the slower of a pair's two round trips. A tie for host goes to the longer-standing
   player.
 - The new group may be a minority of the old one, down to one player.
-- The host only changes when somebody leaves or joins.
+- A slow host is replaced once the proposer's reports have shown it at least the margin above the
+  lowest for 3s on end, whoever was lowest. They have to show it still, with every pair connected,
+  when the plan is proposed. The 3s start again with each session.
 - A plan that has a vote may be finished much later, on its old reports, even if the links have
   healed, or an asker that it admits has been cut off. The output shows when it was first proposed.
 - Without a majority, as in an even split or a broken pair, nobody is removed and the session waits.
@@ -61,7 +70,7 @@
   whole. Whoever's link is down at that moment can be removed, even if it's only down for 2s. Heavy
   loss does the same: eight players usually lose somebody within a minute at 70%, but not at 60%.
 - A ballot gets 2s before a console outbids it, and 2s more for each that the console has opened.
-  Ballots that only admit are counted apart from those that remove.
+  Ballots that only admit or change the host are counted apart from those that remove.
 - `propose` opens a ballot, but its plan still waits as any other does.
 - A player who is about to be removed votes, and may be the proposer. One who has left, and isn't
   asking, only passes on the ratified sessions.
