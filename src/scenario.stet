@@ -153,7 +153,7 @@ fn Draft.add_step(edit self, when: Duration, words: [Str]) {
     ["loss", ..] => reject("expected `loss A - B PERCENT`")
     ["propose", ..] => reject("expected `propose A` or `propose A,B`")
     ["join", ..] => reject("expected `join A` or `join A,B`")
-    else => reject("`{words[0]}` isn't cut, heal, delay, jitter, loss or propose")
+    else => reject("`{words[0]}` isn't cut, heal, delay, jitter, loss, propose or join")
   }
 
   step = Step { time: when, action, text: words.join(" ") }

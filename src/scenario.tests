@@ -62,7 +62,7 @@ test mistake_in {
   "players A B\ncut A < B"               => "2: expected `-` or `>` between the two ends, and not `<`"
   "players A B\ncut A - A"               => "2: a link needs two players"
   "players A B\ncut A - C"               => "2: no player is named `C`"
-  "players A B\nsnip A - B"              => "2: `snip` isn't cut, heal, delay, jitter, loss or propose"
+  "players A B\nsnip A - B"              => "2: `snip` isn't cut, heal, delay, jitter, loss, propose or join"
   "players A B\nloss A - B 101%"         => "2: expected a whole percentage from 0% to 100%, and not `101%`"
   "players A\nrun 1s\nat 2s propose A"   => "3: the run ends before `propose A` happens"
   "players A\nat 2s propose A\nrun 1s"   => "3: the run ends before `propose A` happens"
