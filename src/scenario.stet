@@ -1,6 +1,7 @@
 // Reads a scenario: who is playing, and what happens to their links. README.md has the format.
 import time
 import ./group { Group, Player, max_players }
+import ./hosting { Margin }
 import ./network { Change, Delay, Links, Percent }
 
 // Without a `run` line, the simulation goes on for this long after the last step.
@@ -15,6 +16,7 @@ pub data Scenario {
   players: List<Text>,  // Session 1.
   guests: List<Text>,
   host: Player,
+  margin: Margin?,    // Without one, the host only changes when somebody leaves or joins.
   steps: List<Step>,  // In order of time, and then in the order written.
   length: Duration,
 }
@@ -33,6 +35,7 @@ type Draft {
   players: List<Text> = [],
   guests: List<Text> = [],
   host: Player? = none,
+  margin: Margin? = none,
   steps: List<Step> = [],
   length: Duration? = none,
 }
@@ -61,7 +64,14 @@ pub fn parse(text: Str) -> Scenario {
 
   steps = draft.steps.sorted_by(step => step.time)
   length = draft.length else ((steps.last()?.time else 0s) + default_run_on)
-  Scenario { players: draft.players, guests: draft.guests, host: draft.host else 0, steps, length }
+  Scenario {
+    players: draft.players,
+    guests: draft.guests,
+    host: draft.host else 0,
+    margin: draft.margin,
+    steps,
+    length,
+  }
 }
 
 // A `#` only begins a comment at the start of a word, so a name such as Ann#12 is kept whole.
@@ -86,12 +96,17 @@ fn Draft.add_line(edit self, words: [Str]) {
       if @guests.has(name) { reject("{name} is a guest, and can't host session 1") }
       @host = @player(name)
     }
+    ["rehost", margin] => {
+      if @margin is not none { reject("there's already a `rehost` line") }
+      @margin = parse_margin(margin)
+    }
     ["run", length] => {
       if @length is not none { reject("there's already a `run` line") }
       @length = parse_time(length)
       for step in @steps { @check_in_time(step) }
     }
     ["host", ..] => reject("expected `host NAME`")
+    ["rehost", ..] => reject("expected `rehost TIME`")
     ["run", ..] => reject("expected `run TIME`")
     ["at", when, _, ..] => @add_step(parse_time(when), words[2..])
     ["at", ..] => reject("expected a time and an action after `at`")
@@ -192,6 +207,10 @@ fn parse_time(word: Str) -> Delay {
   }
 
   reject("expected a time in whole milliseconds, such as 250ms or 1.5s, and not `{word}`")
+}
+
+fn parse_margin(word: Str) -> Margin {
+  Margin.of(parse_time(word)) else reject("the margin has to be more than zero")
 }
 
 fn parse_percent(word: Str) -> Percent {

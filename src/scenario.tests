@@ -6,6 +6,7 @@ test "a scenario with every kind of line" {
     # Longest-standing first.
     players Ann Bo Cy
     host Cy
+    rehost 0.1s
 
     at 2s  cut Ann,Bo > Cy  # One way.
     at 1.5s propose *
@@ -18,6 +19,7 @@ test "a scenario with every kind of line" {
 
   ann_to_bo = Links { from: group_of([0]), to: group_of([1]), both_ways: false }
   expect scenario.players == ["Ann", "Bo", "Cy"] and scenario.host == 2 and scenario.length == 1m
+  expect scenario.margin == 100ms
   expect scenario.steps.map(step => step.time) == [0s, 0s, 0s, 1.5s, 2s, 2s]
   expect scenario.steps[4].text == "cut Ann,Bo > Cy"
   expect scenario.steps.map(step => step.action) == [
@@ -32,7 +34,7 @@ test "a scenario with every kind of line" {
 
 test "the first player hosts, and the run outlasts the last step, unless the scenario says" {
   scenario = parse("players Ann Bo\nat 5s cut Ann - Bo\nat 1s propose Bo")
-  expect scenario.host == 0 and scenario.length == 35s
+  expect scenario.host == 0 and scenario.length == 35s and scenario.margin is none
 }
 
 fn mistake_in(text: Str) -> Text {
@@ -74,6 +76,11 @@ test mistake_in {
   "players A B C D E F G\nguests H I"    => "2: there can be at most 8 players and guests in all"
   "players A\nguests B\nguests C"        => "3: there's already a `guests` line"
   "players Ann Bo\nguests Ivy\nhost Ivy" => "3: Ivy is a guest, and can't host session 1"
+  "players A\nrehost"                    => "2: expected `rehost TIME`"
+  "players A\nrehost 1s 2s"              => "2: expected `rehost TIME`"
+  "players A B\nrehost 0ms"              => "2: the margin has to be more than zero"
+  "players A\nrehost 100ms\nrehost 50ms" => "3: there's already a `rehost` line"
+  "players A B\nat 2s rehost 100ms"      => "2: `rehost` isn't cut, heal, delay, jitter, loss, propose or join"
 }
 
 test "guests are numbered after the players, and * includes them" {
@@ -83,13 +90,13 @@ test "guests are numbered after the players, and * includes them" {
 }
 
 test "no line comes between the players and the guests" {
-  expect mistake_in("players A\n{each("host A", "run 0s", "propose A")}\nguests B")
+  expect mistake_in("players A\n{each("host A", "run 0s", "rehost 1s", "propose A")}\nguests B")
     == "3: the `guests` line has to come straight after `players`"
 }
 
 test "a time can't be negative, lack a unit, or split a millisecond" {
   word = each("-1s", "5", "1500us")
-  expect mistake_in("players A\nrun {word}")
+  expect mistake_in("players A\n{each("run", "rehost")} {word}")
     == "2: expected a time in whole milliseconds, such as 250ms or 1.5s, and not `{word}`"
 }
 
@@ -119,6 +126,7 @@ test "on every kind of line, a # is part of the word that it touches" {
   line = each(
     "host B#2",
     "run 5s",
+    "rehost 5ms",
     "cut A#1 - B#2",
     "at 1s heal * > A#1,B#2",
     "delay A#1 - * 5ms",
