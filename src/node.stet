@@ -5,6 +5,7 @@
 import ./choice { can_stay, is_supported }
 import ./election { Ballot, Ratification, Vote }
 import ./group { Group, Player, nobody }
+import ./hosting { HostWatch, Margin }
 import ./links { Reports }
 import ./lobby { Lobby }
 import ./membership { Gossip, Membership }
@@ -81,28 +82,34 @@ fn Trouble.is_ripe(self, now: Duration) -> Bool { @is_settled or now - @churn_si
 // One console.
 pub type Node {
   pub readonly membership: Membership,
+  first_host: Player,
   is_guest: Bool,
   wants_seat: Bool = false,
   monitor: Monitor,
   progress: Progress = Progress.new(),
   lobby: Lobby = Lobby.new(),
+  host_watch: HostWatch,
   trouble: Trouble? = none,
-  admission_ballots: Int = 0,  // How many it has opened in this session just to let somebody in.
+  // How many it has opened in this session for plans that remove nobody.
+  amending_ballots: Int = 0,
   // When this session's highest ballot was first seen, or was given its plan by this console.
   ballot_since: Duration? = none,
 }
 
-pub fn Node.new(me: Player, founders: Group) -> Node {
+pub fn Node.new(me: Player, founders: Group, first_host: Player, margin: Margin?) -> Node {
   Node {
     membership: Membership.new(me, founders),
+    first_host,
     is_guest: not founders.has(me),
     monitor: Monitor.new(me),
+    host_watch: HostWatch.new(margin),
   }
 }
 
 // From now on, it asks for a seat whenever it knows that it has none.
 pub fn Node.want_seat(edit self) { @wants_seat = true }
 
+pub fn Node.host(self) -> Player { @membership.history.last()?.vote.plan.host else @first_host }
 pub fn Node.is_asking(self) -> Bool { @wants_seat and not @membership.is_member() }
 pub fn Node.is_silent(self) -> Bool { @is_guest and not @wants_seat }
 
@@ -181,12 +188,17 @@ pub fn Node.tick(edit self, now: Duration, edit events: List<Event>) -> Packet {
   reports = @monitor.reports(now)
   @progress.observe(reports, now)
   @lobby.observe(@monitor.askers(@membership.members()), reports, now)
+  @host_watch.observe(@host(), @membership.members(), reports, now)
   match @status_by(reports) {
     :deciding => @campaign(reports, now, edit events)
     :no_majority | :unheard => if @trouble is some(trouble) { @trouble = trouble.paused(now) }
     :playing => {
       @trouble = none
-      if @lobby.is_due(@membership.members(), now) { @admit(reports, now, edit events) }
+      if @lobby.is_due(@membership.members(), now) {
+        @amend(@lobby.ready(@membership.members(), now), reports, now, edit events)
+      } else if @host_watch.is_due(now) {
+        @amend(nobody, reports, now, edit events)
+      }
     }
     :left | :never_asked | :waiting(_) => @trouble = none
   }
@@ -232,7 +244,7 @@ pub fn Node.receive(
   proof_only(between)
 }
 
-// Opens a ballot at once. Its plan still has to wait until trouble is ripe or an asker is due.
+// Opens a ballot at once. Its plan still has to wait until it's ripe or due, as any other does.
 pub fn Node.open_ballot(edit self, now: Duration, edit events: List<Event>) {
   claim is_own_step(old @membership, @membership) and @membership.remembers(old @membership)
   claim @bears_out_new(events, old events)
@@ -256,7 +268,7 @@ fn Node.campaign(edit self, reports: Reports, now: Duration, edit events: List<E
   trouble.observe(plan.staying, @progress.is_in_doubt(plan.previous, now), now)
   if trouble.is_ripe(now) {
     if @membership.election.can_propose() {
-      @propose(plan, now, edit events)
+      @propose(plan.admitting(@lobby.ready(plan.staying, now)), now, edit events)
     } else if not @is_ballot_running(trouble.ballots_opened, now) {
       @open_ballot(now, edit events)
       trouble.ballots_opened += 1
@@ -266,17 +278,17 @@ fn Node.campaign(edit self, reports: Reports, now: Duration, edit events: List<E
   @trouble = trouble
 }
 
-// Campaigns for a plan that removes nobody.
-fn Node.admit(edit self, reports: Reports, now: Duration, edit events: List<Event>) {
+// Campaigns for a plan that removes nobody. With no askers, it only chooses the host again.
+fn Node.amend(edit self, askers: Group, reports: Reports, now: Duration, edit events: List<Event>) {
   claim is_own_step(old @membership, @membership) and @membership.remembers(old @membership)
   claim @bears_out_new(events, old events)
   claim @proposed_only_from(reports, old @membership)
 
   if @membership.election.can_propose() {
-    @propose(@best_plan(reports), now, edit events)
-  } else if not @is_ballot_running(@admission_ballots, now) {
+    @propose(@best_plan(reports).admitting(askers), now, edit events)
+  } else if not @is_ballot_running(@amending_ballots, now) {
     @open_ballot(now, edit events)
-    @admission_ballots += 1
+    @amending_ballots += 1
   }
 }
 
@@ -284,12 +296,11 @@ fn Node.is_ballot_running(self, ballots_opened: Int, now: Duration) -> Bool {
   @ballot_since is some(since) and now - since < ballot_time * (ballots_opened + 1)
 }
 
-// Every plan takes in whoever is ready.
 fn Node.propose(edit self, plan: Plan, now: Duration, edit events: List<Event>) {
   claim is_own_step(old @membership, @membership) and @membership.remembers(old @membership)
   claim @bears_out_new(events, old events)
 
-  taken_from = @membership.propose(plan.admitting(@lobby.ready(plan.staying, now)))
+  taken_from = @membership.propose(plan)
   election = @membership.election
   vote = election.stances[election.me].vote else panic("a proposer votes for its own plan")
   events.push(:proposed(@membership.session() + 1, vote, taken_from))
@@ -303,7 +314,8 @@ fn Node.count_votes(edit self, edit events: List<Event>) {
 
 fn Node.begin_session(edit self, previous: Group, now: Duration) {
   @trouble = none
-  @admission_ballots = 0
+  @amending_ballots = 0
+  @host_watch.restart()
   @ballot_since = none
   for member in @membership.members().players() {
     if not previous.has(member) { @progress.welcome(member, now) }

@@ -4,7 +4,9 @@ import ./helpers { first_players, group_of }
 type Room { consoles: List<Node>, now: Duration = 0s, events: List<Event> = [] }
 
 fn Room.new(count: Int) -> Room {
-  Room { consoles: first_players(count).players().map(me => Node.new(me, first_players(count))) }
+  Room {
+    consoles: first_players(count).players().map(me => Node.new(me, first_players(count), 0, none)),
+  }
 }
 
 fn Room.run(edit self, time: Duration, is_up: fn(Int, Int) -> Bool) {

@@ -119,6 +119,7 @@ pub fn Plan.admitting(self, askers: Group) -> Plan {
   Plan { ..self, ready, joining, members, host }
 }
 
+pub fn Plan.keeps_roster(self) -> Bool { @members == @previous }
 pub fn Plan.next_standing(self) -> Standing { @standing.after_joining(@joining) }
 
 // Returns those who have to leave, in the order of their numbers.

@@ -45,7 +45,10 @@ pub fn simulate(scenario: Scenario, seed: Int) -> Outcome {
 
   var rng = random.stream(seed, 1)
   founders = scenario.founders()
-  nodes = List.filled_by(scenario.names().size, player => Node.new(player, founders))
+  nodes = List.filled_by(
+    scenario.names().size,
+    player => Node.new(player, founders, scenario.host, scenario.margin),
+  )
   var simulation = Simulation {
     nodes,
     next_ticks: nodes.map(_ => rng.below(tick_interval.ms()) * 1ms),

@@ -11,6 +11,7 @@ const time_width = 8
 
 type Story {
   cast: Cast,
+  first_host: Player,
   plans: List<Plan> = [],  // Those that have been ratified so far.
   seated: Set<Player>,     // Those who have a seat, as far as they know.
   text: Text = "",
@@ -19,7 +20,12 @@ type Story {
 pub fn tell(scenario: Scenario, outcome: Outcome) -> Text {
   names = scenario.names()
   cast = Cast { names }
-  var story = Story { cast, seated: Set.of(scenario.founders().players()) }
+  var story = Story {
+    cast,
+    first_host: scenario.host,
+    seated: Set.of(scenario.founders().players()),
+  }
+
   story.add(
     0s,
     "Session 1: {cast.list(scenario.founders().players())}. Host: {cast.name(scenario.host)}.",
@@ -68,9 +74,9 @@ fn Story.add_event(edit self, time: Duration, player: Player, event: Event) {
       // win, but the story mustn't be what hides one.
       if session > @latest_session() {
         @plans.push(won.vote.plan)
-        @add_ratification(time, player, "Session {session} is ratified", won)
+        @add_ratification(time, player, session, "ratified", won)
       } else if won.vote.plan != @plan_of(session) {
-        @add_ratification(time, player, "Session {session} is ratified AGAIN, differently", won)
+        @add_ratification(time, player, session, "ratified AGAIN, differently", won)
       }
 
       @add_if_moved(time, player, session, "by counting the votes")
@@ -83,14 +89,21 @@ fn Story.add_ratification(
   edit self,
   time: Duration,
   counter: Player,
-  headline: Str,
+  session: Int,
+  verdict: Str,
   won: Ratification,
 ) {
   plan = won.vote.plan
   votes = "{won.voters.size()} of {plan.previous.size()} votes in ballot {@label(won.vote.ballot)}"
-  @add(time, "{headline}: {@cast.name(counter)} counts {votes}.")
+  @add(time, "Session {session} is {verdict}: {@cast.name(counter)} counts {votes}.")
   @add_detail("Voted: {@cast.list(won.voters.players())}.")
-  for line in @cast.explain(plan) { @add_detail(line) }
+  if plan.keeps_roster() {
+    old_host = @host_of(session - 1)
+    @add(time, "{@cast.name(plan.host)} takes over as host from {@cast.name(old_host)}.")
+    @add_detail(@cast.explain_host(plan))
+  } else {
+    for line in @cast.explain(plan) { @add_detail(line) }
+  }
 }
 
 fn Story.add_if_moved(edit self, time: Duration, player: Player, session: Int, how: Str) {
@@ -105,14 +118,13 @@ fn Story.add_if_moved(edit self, time: Duration, player: Player, session: Int, h
 
 fn Story.ending(self, console: Node, scenario: Scenario) -> Text {
   session = console.membership.session()
-  host = console.membership.history.last()?.vote.plan.host else scenario.host
   state = match console.status(scenario.length) {
     :left => return "left"
     :never_asked => return "never asked to join"
     :waiting(unlinked) if unlinked == nobody => "waiting to join, with no decision yet"
     :waiting(unlinked) =>
       "waiting to join, not connected with {@cast.list(unlinked.players(), "or")}"
-    :playing => "playing in session {session}, hosted by {@cast.name(host)}"
+    :playing => "playing in session {session}, hosted by {@cast.name(console.host())}"
     :deciding => "in session {session}, with broken links and no decision yet"
     :no_majority => "stuck in session {session}, hearing from no majority"
     :unheard => "stuck in session {session}, heard by no majority"
@@ -131,6 +143,10 @@ fn Story.latest_session(self) -> Int { @plans.size + 1 }
 
 // Session 1 has no plan.
 fn Story.plan_of(self, session: Int) -> read Plan { @plans[session - 2] }
+
+fn Story.host_of(self, session: Int) -> Player {
+  if session == 1 { @first_host } else { @plan_of(session).host }
+}
 
 fn Story.label(self, ballot: Ballot) -> Text {
   "{@cast.name(proposer_of(ballot))}-{round_of(ballot)}"

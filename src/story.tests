@@ -1,4 +1,5 @@
 import random
+import time as times
 import ./wiring { Wiring, joining_line, staying_line }
 
 // Each NAME.txt in scenarios/ has its story in NAME.out.
@@ -15,7 +16,7 @@ fn told(text: Str, seed: Int = 1) -> Text {
 }
 
 test "the sample scenarios" {
-  name = each("studio", "rivals", "takeover", "split", "comeback")
+  name = each("studio", "rivals", "takeover", "split", "comeback", "rehost")
   expect told(sample("{name}.txt")) == sample("{name}.out")
 }
 
@@ -575,4 +576,99 @@ test "an asker that's admitted and removed unawares only finds out when it next 
     "D: waiting to join, not connected with A, B or C, and unaware of session 2.\n"
   )
   expect moves(told("{lines}at 12s heal D - *"), "D") == ["joins."]
+}
+
+// Returns each change of host: its time, its line and the line under it.
+fn handovers(story: Str) -> List<(Duration, Text, Text)> {
+  var found = List<(Duration, Text, Text)>()
+  lines = story.lines()
+  for at, line in lines {
+    if not line.contains("takes over as host") { continue }
+    (stamp, some(news)) = line.trim().cut(' ') else panic("a move has a time")
+    when = times.parse_duration(stamp) else panic("{stamp} isn't a time")
+    found.push((when, news.trim(), lines[at + 1].trim()))
+  }
+
+  found
+}
+
+test "a slow host is replaced once, even at exactly the margin" {
+  story = told(
+    "players Ann Bo Cy Dee\nrehost 100ms\nat 2s delay Ann - Bo {each(200ms, 70ms)}\nrun 10m",
+    each(1..3),
+  )
+  [(when, news, host)] = handovers(story) else panic("there's one move")
+  expect 5s <= when <= 7s and news == "Cy takes over as host from Ann."
+  expect host == "Host: Cy, whose worst round trip is 40ms. Dee's is the same, but Cy joined first."
+  expect story.ends_with("  Ann, Bo, Cy and Dee: playing in session 2, hosted by Cy.\n")
+}
+
+test "the first host can be replaced, and doesn't take over again by drawing level" {
+  story = told(
+    """
+      players A B C
+      host C
+      rehost 50ms
+      delay A - C 60ms
+      at 20s delay A - C 20ms
+      at 30s delay B - C 100ms
+      run 60s
+      """,
+    each(1..6),
+  )
+  [first, second] = handovers(story) else panic("there are two moves")
+  expect 3s <= first.0 <= 5s and first.1 == "B takes over as host from C."
+  expect first.2 == "Host: B, whose worst round trip is 40ms. A's is 120ms."
+  expect 33s <= second.0 <= 35s and second.1 == "A takes over as host from B."
+}
+
+test "a tie for the new host goes by standing" {
+  lines = "players A B C D\njoin *\nat 2s cut A - *\nat 10s heal * - *\nat 30s delay B - C 200ms\n"
+  seed = each(1..6)
+  story = told("{lines}rehost 100ms\nrun 50s", seed)
+  expect story.cut_text("30.000s").0 == told("{lines}run 50s", seed).cut_text("30.000s").0
+  [(when, news, host)] = handovers(story) else panic("there's one move")
+  expect 33s <= when <= 35s and news == "D takes over as host from B."
+  expect host == "Host: D, whose worst round trip is 40ms. A's is the same, but D joined first."
+}
+
+test "nothing happens below the margin, over two spikes, or if nobody would do better" {
+  (margin, link, delays) = each(
+    (100ms, "Ann - Bo", "69ms"),
+    (100ms, "Ann - Bo", "200ms 20ms 200ms 20ms"),
+    (1ms, "Ann - *", "200ms"),
+  )
+  var lines = "players Ann Bo Cy Dee\n"
+  var expected = "  0.000s  Session 1: Ann, Bo, Cy and Dee. Host: Ann.\n"
+  for at, delay in delays.words().list() {
+    lines += "at {2 * at + 2}s delay {link} {delay}\n"
+    expected += "  {2 * at + 2}.000s  * delay {link} {delay}\n"
+  }
+
+  expected += " 30.000s  The run ends.\n"
+  expected += "            Ann, Bo, Cy and Dee: playing in session 1, hosted by Ann.\n"
+  expect told("{lines}rehost {margin}\nrun 30s\n") == expected
+}
+
+test "when somebody leaves, the host is chosen and told whatever the margin" {
+  story =
+    told("players Ann Bo Cy Dee\nrehost 1s\ndelay Ann - Bo 40ms\nat 10s cut Cy - Dee\nrun 30s\n")
+  expect story == """
+      0.000s  Session 1: Ann, Bo, Cy and Dee. Host: Ann.
+      0.000s  * delay Ann - Bo 40ms
+     10.000s  * cut Cy - Dee
+     12.989s  Cy opens ballot Cy-1 for session 2.
+     13.189s  Cy proposes session 2, without Dee.
+     13.247s  Session 2 is ratified: Dee counts 3 of 4 votes in ballot Cy-1.
+                Voted: Ann, Cy and Dee.
+                Staying: Ann, Bo and Cy.
+                Host: Cy, whose worst round trip is 40ms. Ann's is 80ms.
+                Dee leaves: Dee has no link with Cy.
+                  A group with Dee is just as large, but the tie goes to Cy, who joined earlier.
+     13.247s  Dee finds out by counting the votes, and leaves.
+     30.000s  The run ends.
+                Ann, Bo and Cy: playing in session 2, hosted by Cy.
+                Dee: left.
+
+    """
 }

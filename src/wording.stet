@@ -16,8 +16,9 @@ pub fn Cast.list(self, players: [Player], conjunction: Str = "and") -> Text {
   "{names[..names.size - 1].join(", ")} {conjunction} {names[names.size - 1]}"
 }
 
-// Returns "with Ivy", "without Bo or Cy" or "with Ivy, without Bo or Cy".
+// Returns "with Ivy", "without Bo or Cy", "with Ivy, without Bo or Cy" or "to make Cy the host".
 pub fn Cast.summarize(self, plan: Plan) -> Text {
+  if plan.keeps_roster() { return "to make {@name(plan.host)} the host" }
   var changes = List<Text>()
   if plan.joining != nobody { changes.push("with {@list(plan.joining.players())}") }
   if plan.staying != plan.previous { changes.push("without {@list(plan.leavers(), "or")}") }
@@ -32,7 +33,7 @@ pub fn Cast.explain(self, plan: Plan) -> List<Text> {
   lines
 }
 
-fn Cast.explain_host(self, plan: Plan) -> Text {
+pub fn Cast.explain_host(self, plan: Plan) -> Text {
   others = plan.members.players().filter(member => member != plan.host)
   cohorts = plan.next_standing().cohorts
   runner_up = others.min_by(
