@@ -1,6 +1,6 @@
 import random
 import time as times
-import ./wiring { Wiring, joining_line, staying_line }
+import ./wiring { Wiring, handover_line, joining_line, staying_line }
 
 // Each NAME.txt in scenarios/ has its story in NAME.out.
 const samples = embed "../scenarios/"
@@ -671,4 +671,59 @@ test "when somebody leaves, the host is chosen and told whatever the margin" {
                 Dee: left.
 
     """
+}
+
+// The guests join one at a time, last first, so that standing differs from the scenario's order.
+test "each move matches the real delays, and comes 3s to 5s after they change" (
+  seed: u32,
+  consoles: Players,
+) {
+  var rng = random.new(seed), links = Wiring.new(consoles - 2, 2)
+  everyone = links.everyone()
+  members = everyone[..consoles - 2] + [consoles - 1, consoles - 2]
+  joins = "join {"ABCDEFGH"[consoles - 1..consoles]}\nat 6s join *\n"
+  margin = [1ms, 15ms, 55ms, 70ms][rng.below(4)]
+  var host = 0, expected = List<(Duration, Text, Text)>()
+  for changed in [13s, 19s, 25s] {
+    links.set_delays(changed, [5ms, 20ms, 35ms, 90ms], edit rng)
+    next = links.next_host(host, members, margin)
+    if next != host {
+      expected.push((changed, handover_line(host, next), links.host_line(members)))
+    }
+
+    host = next
+  }
+
+  moved = handovers(told("{links.script}{joins}rehost {margin}\nrun 34s", seed))
+  expect moved.size == expected.size
+  for at, (changed, news, host_line) in expected {
+    expect changed + 3s <= moved[at].0 <= changed + 5s
+    expect moved[at].1 == news and moved[at].2 == host_line
+  }
+}
+
+test "steady delays move hosting once at most, on slow and lossy links with rival ballots" (
+  seed: u32,
+  players: Players,
+) {
+  var rng = random.new(seed), links = Wiring.new(players)
+  slowest_ms = [100, 1000, 2800][rng.below(3)]
+  links.set_delays(0s, List.filled_by(6, _ => rng.below(slowest_ms) * 1ms), edit rng)
+  margin = rng.between(1, slowest_ms / 4) * 1ms
+  noise = "loss * - * {rng.below(15)}%\nat {rng.below(12_000)}ms propose *\n"
+  story = told("{links.script}{noise}rehost {margin}\nrun 90s", seed)
+  next = links.next_host(0, links.everyone(), margin)
+  expected: List<(Text, Text)> = [(handover_line(0, next), links.host_line(links.everyone()))]
+  expect handovers(story).map(move => (move.1, move.2)) == if next == 0 { [] } else { expected }
+  expect not story.contains("leaves")
+}
+
+test "the 3s start again with each new host" {
+  story = told(
+    "players A B C D\nrehost 100ms\nat 2s delay A - B 200ms\nat 5600ms delay B - C 200ms\nrun 20s",
+    each(1..6),
+  )
+  [first, second] = handovers(story) else panic("there are two moves")
+  expect first.1 == "C takes over as host from A." and second.1 == "D takes over as host from C."
+  expect second.0 >= first.0 + 3s
 }

@@ -146,6 +146,10 @@ fn Wiring.groups_within(self, pool: [Int]) -> List<List<Int>> {
 pub fn staying_line(staying: [Int]) -> Text { "Staying: {listed(staying, "and")}." }
 pub fn joining_line(joining: [Int]) -> Text { "Joining: {listed(joining, "and")}." }
 
+pub fn handover_line(from: Int, to: Int) -> Text {
+  "{names[to]} takes over as host from {names[from]}."
+}
+
 // Returns the players in a line that `staying_line` could have written.
 pub fn Wiring.staying_in(self, line: Str) -> List<Int> {
   @everyone().filter(player => line.contains(" {names[player]}"))
@@ -159,6 +163,13 @@ pub fn Wiring.host_line(self, group: [Int]) -> Text {
   start = "Host: {names[host]}, whose worst round trip is {best}. {names[runner_up]}'s is"
   if next_best > best { return "{start} {next_best}." }
   "{start} the same, but {names[host]} joined first."
+}
+
+// Returns who hosts `group` once its delays have been steady for a while.
+pub fn Wiring.next_host(self, host: Int, group: [Int], margin: Duration) -> Int {
+  best = group.min_by(player => @worst_round_trip(player, group)) else panic("it has a host")
+  gain = @worst_round_trip(host, group) - @worst_round_trip(best, group)
+  if gain >= margin { best } else { host }
 }
 
 fn Wiring.worst_round_trip(self, player: Int, group: [Int]) -> Duration {

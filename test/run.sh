@@ -42,6 +42,18 @@ grep -q 'A, B, C, D, E, F, G and H: playing in session 1' out
 test "$(grep -c 'and joins' out)" = 300
 grep -q '0, 1, 2, 3, 4, 5, 6 and 7: playing in session 601' out
 
+# Two players take turns at having a slow link, and hosting moves every time.
+{
+  echo 'players 0 1 2 3 4 5 6 7'
+  echo 'rehost 100ms'
+  for turn in $(seq 0 599); do
+    echo "at $((turn * 6))s delay * - * 20ms"
+    echo "at $((turn * 6))s delay $((turn % 2)) - 7 200ms"
+  done
+} | "$PROGRAM" - > out
+test "$(grep -c 'takes over as host' out)" = 600
+grep -q '0, 1, 2, 3, 4, 5, 6 and 7: playing in session 601, hosted by 0' out
+
 code=0
 echo 'players A A' | "$PROGRAM" - 2> err || code=$?
 test "$code" = 2
