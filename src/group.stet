@@ -136,6 +136,10 @@ pub proof fn whole_outranks_part(whole: Group, some_of: Group) {
   }
 }
 
+pub proof fn is_its_players(a: Group, b: Group) {
+  claim a == b or any player in 0..max_players { a.has(player) != b.has(player) }
+}
+
 pub proof fn has_somebody(group: Group) {
   claim group == nobody or any player in 0..max_players { group.has(player) }
 }

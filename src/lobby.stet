@@ -20,6 +20,9 @@ pub fn Lobby.new() -> Lobby { Lobby {} }
 
 pub fn Lobby.observe(edit self, askers: Group, reports: Reports, now: Duration) {
   claim every player: Player { @has_asker(player) == askers.has(player) }
+  claim every a: Player, b: Player {
+    if @has_link(a, b) and a != b { reports.delay(a, b) is not none }
+  }
 
   for player in 0..max_players {
     edit asking = @asking_since[player]
@@ -32,6 +35,12 @@ pub fn Lobby.observe(edit self, askers: Group, reports: Reports, now: Duration) 
 }
 
 pub fn Lobby.ready(self, staying: Group, now: Duration) -> Group {
+  claim every asker: Player, member: Player {
+    if result.has(asker) {
+      @has_asker(asker) and (@has_link(asker, member) or not staying.has(member))
+    }
+  }
+
   Group.matching(asker => @ready_at(asker, staying) is some(time) and time <= now)
 }
 
@@ -40,6 +49,8 @@ pub fn Lobby.is_due(self, members: Group, now: Duration) -> Bool {
   claim if result {
     any player in 0..max_players { @has_asker(player) }
   }
+
+  claim if result { @ready(members, now) != nobody }
 
   @ready(members, now - gathering_time) != nobody
 }
@@ -57,3 +68,7 @@ fn Lobby.ready_at(self, asker: Player, staying: Group) -> Duration? {
 }
 
 pub spec fn Lobby.has_asker(self, player: Player) -> Bool { @asking_since[player] is not none }
+
+pub spec fn Lobby.has_link(self, a: Player, b: Player) -> Bool {
+  @connected_since[max(a, b)][min(a, b)] is not none
+}

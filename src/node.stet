@@ -5,7 +5,7 @@
 import ./choice { can_stay, is_supported }
 import ./election { Ballot, Ratification, Vote }
 import ./group { Group, Player, nobody }
-import ./hosting { HostWatch, Margin }
+import ./hosting { HostWatch, Margin, is_slow }
 import ./links { Reports }
 import ./lobby { Lobby }
 import ./membership { Gossip, Membership }
@@ -158,9 +158,16 @@ pub fn Node.tick(edit self, now: Duration, edit events: List<Event>) -> Packet {
   // A plan that it doesn't take over has its own reports, and names it as the first proposer.
   claim @proposed_only_from(@monitor.reports(now), old @membership)
 
-  // It neither opens a ballot nor proposes while its reports have every pair connected, and nobody
-  // is asking.
+  // Unless somebody leaves or joins, its own plan takes hosting to a member who gains the margin.
+  claim if @new_plan(old @membership) is some(plan) and plan.keeps_roster() {
+    @host_watch.margin is some(margin) and plan.gain_over(old @host()) >= margin
+  }
+
+  // It neither opens a ballot nor proposes while its reports have every pair connected, nobody is
+  // asking, and the host isn't slow.
   claim if @monitor.askers((old @membership).members()) == nobody
+      and not (@host_watch.margin is some(margin)
+        and is_slow(old @host(), (old @membership).members(), @monitor.reports(now), margin))
       and is_supported(
         (old @membership).members(),
         (old @membership).members(),
@@ -195,9 +202,24 @@ pub fn Node.tick(edit self, now: Duration, edit events: List<Event>) -> Packet {
     :playing => {
       @trouble = none
       if @lobby.is_due(@membership.members(), now) {
-        @amend(@lobby.ready(@membership.members(), now), reports, now, edit events)
+        askers = @lobby.ready(@membership.members(), now)
+        proof group.has_somebody(askers)
+        prove every asker: Player {
+          if askers.has(asker) {
+            not @membership.members().has(asker)
+              and reports.connects_with_all(asker, @membership.members())
+          }
+        }
+
+        @amend(askers, reports, now, edit events)
+        prove not (@new_plan(old @membership) is some(plan) and plan.keeps_roster())
       } else if @host_watch.is_due(now) {
         @amend(nobody, reports, now, edit events)
+        proof hosting.replacing_gains_the_margin(
+          old @host(),
+          @new_plan(old @membership),
+          @host_watch.margin,
+        )
       }
     }
     :left | :never_asked | :waiting(_) => @trouble = none
@@ -262,8 +284,12 @@ fn Node.campaign(edit self, reports: Reports, now: Duration, edit events: List<E
   claim is_own_step(old @membership, @membership) and @membership.remembers(old @membership)
   claim @bears_out_new(events, old events)
   claim @proposed_only_from(reports, old @membership)
+  claim if @new_plan(old @membership) is some(plan) and plan.keeps_roster() {
+    is_supported((old @membership).members(), (old @membership).members(), reports)
+  }
 
   plan = @best_plan(reports)
+  prove plan.staying != plan.previous or is_supported(plan.previous, plan.previous, reports)
   var trouble = @trouble else Trouble { best: plan.staying, best_since: now, churn_since: now }
   trouble.observe(plan.staying, @progress.is_in_doubt(plan.previous, now), now)
   if trouble.is_ripe(now) {
@@ -283,6 +309,13 @@ fn Node.amend(edit self, askers: Group, reports: Reports, now: Duration, edit ev
   claim is_own_step(old @membership, @membership) and @membership.remembers(old @membership)
   claim @bears_out_new(events, old events)
   claim @proposed_only_from(reports, old @membership)
+  claim if @new_plan(old @membership) is some(plan) and plan.keeps_roster() {
+    plan.members == (old @membership).members() and every asker: Player {
+      not askers.has(asker)
+        or plan.members.has(asker)
+        or not reports.connects_with_all(asker, plan.members)
+    }
+  }
 
   if @membership.election.can_propose() {
     @propose(@best_plan(reports).admitting(askers), now, edit events)
@@ -337,6 +370,13 @@ pub spec fn Node.proposed_only_from(self, reports: Reports, before: Membership) 
         and vote.plan.standing == before.standing()
     }
   }
+}
+
+// The plan that this console has put to the vote since `before`, unless it took that over.
+pub spec fn Node.new_plan(self, before: Membership) -> Plan? {
+  vote = try @membership.election.own().vote
+  if vote == before.election.own().vote or before.election.latest_vote() is not none { return none }
+  vote.plan
 }
 
 // Each ratification that has been added to `events` is in this console's history.

@@ -107,19 +107,43 @@ pub fn Plan.admitting(self, askers: Group) -> Plan {
       })
   }
 
+  // If anybody is weighed, somebody joins.
+  claim every asker: Player {
+    if result.ready.has(asker) { result.joining != nobody }
+  }
+
   ready = Group.matching(
     asker => askers.has(asker)
       and not @previous.has(asker)
       and @reports.connects_with_all(asker, @staying)
   )
   joining = best_group(ready, @reports, Standing {})
+  proof group.has_somebody(@staying)
+  prove every asker: Player {
+    if ready.has(asker) { joining != nobody }
+  } by {
+    prove if ready.has(asker) { is_supported(nobody.plus(asker), ready, @reports) }
+  }
+
   members = Group.matching(player => @staying.has(player) or joining.has(player))
   host = best_host(members, @reports, @standing, joining) else panic("somebody stays")
 
   Plan { ..self, ready, joining, members, host }
 }
 
-pub fn Plan.keeps_roster(self) -> Bool { @members == @previous }
+// Such a plan only changes the host.
+pub fn Plan.keeps_roster(self) -> Bool {
+  claim result == (@staying == @previous and @joining == nobody)
+  claim every a: Player, b: Player {
+    if result { @next_standing().is_ahead(a, b) == @standing.is_ahead(a, b) }
+  }
+
+  proof group.is_its_players(@members, @previous)
+  proof group.is_its_players(@staying, @previous)
+  proof group.has_somebody(@joining)
+  @members == @previous
+}
+
 pub fn Plan.next_standing(self) -> Standing { @standing.after_joining(@joining) }
 
 // Returns those who have to leave, in the order of their numbers.
@@ -146,6 +170,11 @@ pub fn worst_delay(player: Player, group: Group, reports: Reports) -> Duration {
   }
 
   worst
+}
+
+// How far `former`'s worst round trip is above that of the plan's host.
+pub spec fn Plan.gain_over(self, former: Player) -> Duration {
+  worst_delay(former, @members, @reports) - worst_delay(@host, @members, @reports)
 }
 
 // The host is a member. Every other member has a higher worst-case delay, or has the same and
