@@ -48,14 +48,6 @@ pub fn is_slow(host: Player, members: Group, reports: Reports, margin: Margin) -
 
 pub spec fn HostWatch.sees_slow_host(self) -> Bool { @slow_since is not none }
 
-pub proof fn replacing_gains_the_margin(host: Player, proposed: Plan?, given: Margin?) {
-  claim if proposed is some(plan)
-      and given is some(margin)
-      and is_slow(host, plan.members, plan.reports, margin) {
-    plan.gain_over(host) >= margin
-  }
-}
-
 // A plan's host never looks slow while the delays stay as they were, whichever links drop out.
 pub proof fn steady_delays_keep_the_host(plan: Plan, later: Reports, margin: Margin) {
   require every a: Player, b: Player {

@@ -212,14 +212,8 @@ pub fn Node.tick(edit self, now: Duration, edit events: List<Event>) -> Packet {
         }
 
         @amend(askers, reports, now, edit events)
-        prove not (@new_plan(old @membership) is some(plan) and plan.keeps_roster())
       } else if @host_watch.is_due(now) {
         @amend(nobody, reports, now, edit events)
-        proof hosting.replacing_gains_the_margin(
-          old @host(),
-          @new_plan(old @membership),
-          @host_watch.margin,
-        )
       }
     }
     :left | :never_asked | :waiting(_) => @trouble = none

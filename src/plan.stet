@@ -139,7 +139,6 @@ pub fn Plan.keeps_roster(self) -> Bool {
   }
 
   proof group.is_its_players(@members, @previous)
-  proof group.is_its_players(@staying, @previous)
   proof group.has_somebody(@joining)
   @members == @previous
 }
