@@ -727,3 +727,10 @@ test "the 3s start again with each new host" {
   expect first.1 == "C takes over as host from A." and second.1 == "D takes over as host from C."
   expect second.0 >= first.0 + 3s
 }
+
+// Some of these times fall within the vote, so the new host looks slow from its first moment.
+test "even for a host that turns slow as it takes over" {
+  lines = "players A B C D\nrehost 100ms\ndelay * - * 100ms\nat 2s delay A - B 200ms\n"
+  moved = handovers(told("{lines}at {each(54..58) * 100}ms delay B - C 200ms\nrun 20s"))
+  expect moved.size == 2 and moved[1].0 >= moved[0].0 + 3s
+}
