@@ -1,6 +1,15 @@
 # Notes
 
 ## Open questions about the spec
+- **Do rules 10 and 11 go by the reports, or by the real delays?** They go by the reports, as the
+  ticket's 3s do, since a console knows nothing else. The two differ in these cases:
+  - A round trip stands until its link is called down. So a 2s spike can show for 3s, and move
+    hosting, if the link is cut as the spike ends, or loses about half of its packets. Such a link
+    isn't counted as otherwise quick.
+  - A change of delay that the proposer hasn't yet seen can make its choice wrong, and a second move
+    then puts that right. That takes a change around the time of the vote, or links so slow that
+    even the best host's round trip is near 3s. A longer wait on slow links would close only the
+    second of those.
 - **Does a change of host begin a new session?** It does, since one session number never has two
   hosts. So it takes a majority, and the story shows its ballot before it tells of the move.
 - **Does a change of host take in askers who are ready?** It doesn't, since it's only a change of
@@ -50,7 +59,9 @@
   lowest for 3s on end, whoever was lowest. They have to show it still, with every pair connected,
   when the plan is proposed. The 3s start again with each session.
 - A plan that has a vote may be finished much later, on its old reports, even if the links have
-  healed, or an asker that it admits has been cut off. The output shows when it was first proposed.
+  healed, its host has turned slow, or an asker that it admits has been cut off. Any later ballot
+  can do that, even one that was opened to change the host. The output shows when the plan was first
+  proposed.
 - Without a majority, as in an even split or a broken pair, nobody is removed and the session waits.
   A console's majority has to both hear it and be heard by it, by any route.
 - A player whose report hasn't been renewed for 1s, by any route, can't be in the new group.
