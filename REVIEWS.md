@@ -80,3 +80,58 @@ README.md or NOTES.md names each of these, and each can hurt a player.
 Two costs showed only on input that a user is unlikely to have. With eight players, `rehost 1ms`,
 200ms of jitter and 30% loss, 6h takes 18s and 12h takes 56s. And `delay A - * 1h / run 1h` takes
 1.8 GB.
+
+## 2027-01-08, of d4fff07
+The code is the same as above. This review looked mostly at removing and joining, without `rehost`.
+
+**Tried, with nothing found:** 5,800 drawn scenarios print just what the builds from before `rehost`
+and `join` did. Staggered joins on steady links of up to 2.8s, delays that swing by 1.3s, and 2s
+outages and healing splits with a ballot already open, none of which removed anybody. An outage, or
+loss of up to 50%, during another player's removal. A join during a change of host. `join *` on
+links that don't change, which always came to rest. A one-way ring, keywords as names, and a
+scenario that's linked, piped, doubled or cut short. What follows came from comparing about 50,000
+drawn cuts with the best group on the real links, and from drawn flapping and heavy loss.
+
+### Bugs
+**1. One lasting fault beside a slow link removes the wrong player, and can leave nobody playing.**
+
+    players A B C / delay A - B 2.5s / at 20s cut * > B
+
+- Right: B leaves, since it hears nobody, and A and C play on. That's what happens with a delay of
+  2s, or with the cut at the start. NOTES.md counts a steady 2.5s as a working link. README.md says
+  that the chosen group finds out and plays on when a minority can't hear the rest. It excepts a link
+  that fails after the reports were written, but this cut comes 3.3s before the plan.
+- Seen: at 23.309s, `Staying: A and B.` and `C leaves: C isn't heard by B.` B never finds out, and
+  both A and B end up `stuck`. It's the same with each of the first 200 seeds, and with 33 of 100 at
+  2.2s. Unlike in question 3 above, no step happens during the vote.
+
+A link of 1.3s is enough to cost a player their seat:
+
+    players A B C D / delay D - * 1.3s / at 20s cut B > C,D
+
+- Right: only B leaves. A, C and D are the largest group, and no link among them ever fails. That's
+  what happens with a delay of 1s, or with the cut at the start.
+- Seen: C is removed at 23.347s, as `the tie goes to B`, and then D in session 3. So only A and B
+  play. It's the same with each of the first 200 seeds, and with 99 of 100 at 1.2s.
+
+No claim rules these out, since the claims go by a plan's own reports. But README.md's warning about
+slow links only names a 2s outage and a healing split.
+
+### For the owner to decide
+NOTES.md allows both of these, though it doesn't say how far they go.
+
+1. **May the plan that's forced after 10s of flapping remove nearly everyone?** Here one link is
+   dead, and there are six outages of 2s. At 20.109s, just after the last has healed, G proposes a
+   session of B alone. Seven players leave, though all but H could have played on. With 168 of 200
+   seeds, three or more leave. Without the dead link, nobody does.
+
+       players A B C D E F G H / at 2s loss G - H 100% /
+       at 3s cut * - * / at 5s heal * - * / at 6s cut * - * / at 8s heal * - * /
+       at 9s cut * - * / at 11s heal * - * / at 12s cut * - * / at 14s heal * - * /
+       at 15s cut * - * / at 17s heal * - * / at 18s cut * - * / at 20s heal * - *
+
+2. **May a long-standing player with a bad connection push the others out, one at a time?** Here B,
+   C and D connect perfectly. C leaves at 50s and B at 310s, each on a tie with A, who goes on
+   hosting. One of the three is removed with 80 of 200 seeds, and with 10, A ends up alone.
+
+       players A B C D / at 1s loss A - * 85% / run 10m
