@@ -734,3 +734,15 @@ test "even for a host that turns slow as it takes over" {
   moved = handovers(told("{lines}at {each(54..58) * 100}ms delay B - C 200ms\nrun 20s"))
   expect moved.size == 2 and moved[1].0 >= moved[0].0 + 3s
 }
+
+test "a player who hears nobody leaves, though a slow link is late to show it" {
+  story = told("players A B C\ndelay A - B 2.5s\nat 20s cut * > B", each(1..4))
+  expect explanations(story).map(lines => lines[0]) == ["Staying: A and C."]
+  expect story.contains("  A and C: playing in session 2, hosted by A.\n")
+}
+
+test "a cut to a slow player and a quick one costs neither their seat" {
+  story = told("players A B C D\ndelay D - * 1.3s\nat 20s cut B > C,D", each(1..4))
+  expect explanations(story).map(lines => lines[0]) == ["Staying: A, C and D."]
+  expect story.contains("  A, C and D: playing in session 2, hosted by A.\n")
+}
