@@ -328,6 +328,36 @@ test "one failure leaves exactly the best group that the real links allow" (
   expect rosters == [best]
 }
 
+// Slows one link or all of one player's, in either direction or both, and not always by as much.
+fn slow_links(edit rng: random.Rng, players: Int) -> Text {
+  var order = copy names[..players], lines = ""
+  rng.shuffle(edit order)
+  slowest_ms = [2800, rng.between(300, 2800)][rng.below(2)]
+  is_even = rng.chance(0.7)
+  for peer in order[1..if rng.chance(0.3) { 2 } else { players }] {
+    for link in ["{order[0]} > {peer}", "{peer} > {order[0]}"] {
+      delay_ms = [slowest_ms, 20, rng.below(slowest_ms)][if is_even { 0 } else { rng.below(3) }]
+      lines += "delay {link} {delay_ms}ms\n"
+    }
+  }
+
+  lines
+}
+
+test "cuts that come together leave the same players beside slow links as on quick ones" (
+  seed: u32,
+  players: Players,
+) {
+  var rng = random.new(seed), cuts = ""
+  for _ in 0..rng.between(1, 2 * players) {
+    cuts += "at 9s cut {random_links(edit rng, players)}\n"
+  }
+
+  delays = "delay * - * {[20, 300][rng.below(2)]}ms\n{slow_links(edit rng, players)}"
+  expect play("{delays}{cuts}run 90s", seed, players).rosters()
+    == play("{cuts}run 17s", seed, players).rosters()
+}
+
 // B, C and D are a majority of session 2. F tells them of it 2.7s before they hear that E connects.
 test "a newcomer stays, though the news that it has joined outruns its reports" {
   lines = """
