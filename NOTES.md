@@ -35,6 +35,8 @@
     spike of 2s on otherwise quick links. Without a margin, it doesn't move at all.
 11. While the players stay the same and their delays are steady, hosting moves once at most.
 12. A change of host leaves everyone their seat and their standing.
+13. Lasting cuts that come together, once everyone has connected, leave the same players as on quick
+    links, even if one link or all of one player's links have a steady delay of up to 2.8s.
 
 ## Other rules
 - Each hop of a route goes by the listener's report alone. So a member with no recent report isn't a
@@ -68,6 +70,9 @@
 - No plan is proposed while two members who don't connect came apart in the last 2s, or came a step
   closer in the last 3s. The steps are an end's first report, hearing the peer, learning that it's
   heard, and joining the session.
+- If the last round trip that was measured between any two members is over 600ms, a removal waits
+  longer: by three times the slowest, and by 9s at most. That's added to a pair's 2s apart, to the
+  10s of flapping, and to the time that each of its ballots gets.
 - Any packet ends a link's silence, even one that a newer packet has overtaken.
 - On quick links, of up to 300ms each way, a single outage of up to 2s removes nobody.
 - Until a packet arrives, no console can tell a slow link from a cut one, so rule 6 has an edge at

@@ -77,7 +77,10 @@ fn Trouble.paused(self, now: Duration) -> Trouble? {
   if now - since < max_pause { Trouble { ..self, paused_since: since } } else { none }
 }
 
-fn Trouble.is_ripe(self, now: Duration) -> Bool { @is_settled or now - @churn_since >= max_churn }
+// The wait for news over slow links doesn't count as churn.
+fn Trouble.is_ripe(self, lag: Duration, now: Duration) -> Bool {
+  @is_settled or now - @churn_since >= max_churn + lag
+}
 
 // One console.
 pub type Node {
@@ -286,10 +289,11 @@ fn Node.campaign(edit self, reports: Reports, now: Duration, edit events: List<E
   prove plan.staying != plan.previous or is_supported(plan.previous, plan.previous, reports)
   var trouble = @trouble else Trouble { best: plan.staying, best_since: now, churn_since: now }
   trouble.observe(plan.staying, @progress.is_in_doubt(plan.previous, now), now)
-  if trouble.is_ripe(now) {
+  lag = @progress.lag(plan.previous)
+  if trouble.is_ripe(lag, now) {
     if @membership.election.can_propose() {
       @propose(plan.admitting(@lobby.ready(plan.staying, now)), now, edit events)
-    } else if not @is_ballot_running(trouble.ballots_opened, now) {
+    } else if not @is_ballot_running(trouble.ballots_opened, now, lag) {
       @open_ballot(now, edit events)
       trouble.ballots_opened += 1
     }
@@ -319,8 +323,8 @@ fn Node.amend(edit self, askers: Group, reports: Reports, now: Duration, edit ev
   }
 }
 
-fn Node.is_ballot_running(self, ballots_opened: Int, now: Duration) -> Bool {
-  @ballot_since is some(since) and now - since < ballot_time * (ballots_opened + 1)
+fn Node.is_ballot_running(self, ballots_opened: Int, now: Duration, lag: Duration = 0s) -> Bool {
+  @ballot_since is some(since) and now - since < ballot_time * (ballots_opened + 1) + lag
 }
 
 fn Node.propose(edit self, plan: Plan, now: Duration, edit events: List<Event>) {

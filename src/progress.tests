@@ -55,3 +55,11 @@ test "joining is a step forward for a link that still looks broken, but not for 
   expect progress.is_in_doubt(first_players(3), 10s + doubt - 1ms)
   expect not progress.is_in_doubt(first_players(3), 10s + doubt)
 }
+
+test "a slow link adds three trips of up to 3s, even once it's cut, but not if it's an outsider's" {
+  (round_trip, doubt) = each((600ms, 2s), (700ms, 4100ms), (5600ms, 11s))
+  var slow = reports_without([])
+  set_link(edit slow, 2, 1, :two_way(round_trip))
+  history = [slow, reports_without([(0, 1), (1, 2)])]
+  expect doubt_after(history) == doubt and doubt_after(history, first_players(2)) == 2s
+}
