@@ -746,3 +746,80 @@ test "a cut to a slow player and a quick one costs neither their seat" {
   expect explanations(story).map(lines => lines[0]) == ["Staying: A, C and D."]
   expect story.contains("  A, C and D: playing in session 2, hosted by A.\n")
 }
+
+// B proposes to remove C, but has been outbid, and the link heals before anybody else votes.
+const dropped_removal = "players A B C\ndelay C - A 60ms\nat 2s cut B - C\nat 5100ms heal B - C\n"
+
+test "a removal that was dropped isn't carried out when another link breaks" {
+  story = told("{dropped_removal}at 60s cut A - B\nrun 90s")
+  expect explanations(story).map(lines => lines[0]) == ["Staying: A and C."]
+  expect story.contains("  A and C: playing in session 2, hosted by A.\n")
+}
+
+test "nor when the host turns slow" {
+  story = told("{dropped_removal}rehost 100ms\nat 60s delay A - C 200ms\nrun 90s")
+  expect story.ends_with("  A, B and C: playing in session 2, hosted by B.\n")
+  [(when, news, host)] = handovers(story) else panic("there's one move")
+  expect 63s <= when <= 65s and news == "B takes over as host from A."
+  expect host == "Host: B, whose worst round trip is 40ms. A's is 400ms."
+}
+
+test "a change of host that was dropped isn't carried out" {
+  lines = "players A B C\nhost B\nrehost 100ms\nat 2s delay A - B 80ms\nat 5.4s delay A - B 20ms\n"
+  slowed = told("{lines}at 60s delay B - C 200ms\nrun 70s")
+  expect handovers(slowed).map(move => move.1) == ["A takes over as host from B."]
+  cut_off = told("{lines}at 60s cut C - *\nrun 70s")
+  expect handovers(cut_off) == []
+  expect cut_off.contains("  A and B: playing in session 2, hosted by A.\n")
+}
+
+test "an admission that was dropped isn't carried out" {
+  lines = "players A B C\nguests D E F\nrehost 100ms\ndelay B - C 60ms\nat 1s join *\n"
+  story = told("{lines}at 5.5s cut D,E,F - *\nat 60s delay A - B 200ms\nrun 90s", 67)
+  expect not story.contains("Joining")
+  expect story.contains("  A, B and C: playing in session 2, hosted by C.\n")
+}
+
+test "dropping a plan adds nothing to the story" {
+  expect told("{dropped_removal}run 90s") == """
+      0.000s  Session 1: A, B and C. Host: A.
+      0.000s  * delay C - A 60ms
+      2.000s  * cut B - C
+      5.081s  B opens ballot B-1 for session 2.
+      5.089s  C opens ballot C-1 for session 2.
+      5.100s  * heal B - C
+      5.181s  B proposes session 2, without C.
+     90.000s  The run ends.
+                A, B and C: playing in session 1, hosted by A.
+
+    """
+}
+
+test "a plan that was ratified out of earshot is finished, though its link has healed" {
+  story = told(
+    "players A B C\nat 2s cut B - C\nat 5.19s cut A - *\nat 6s propose B\nat 7s heal B - C\nrun 20s"
+  )
+  expect story == """
+      0.000s  Session 1: A, B and C. Host: A.
+      2.000s  * cut B - C
+      5.081s  B opens ballot B-1 for session 2.
+      5.089s  C opens ballot C-1 for session 2.
+      5.189s  C proposes session 2, without C.
+      5.190s  * cut A - *
+      5.209s  Session 2 is ratified: A counts 2 of 3 votes in ballot C-1.
+                Voted: A and C.
+                Staying: A and B.
+                Host: A, whose worst round trip is 40ms. B's is the same, but A joined first.
+                C leaves: C has no link with B.
+                  A group with C is just as large, but the tie goes to B, who joined earlier.
+      6.000s  * propose B
+      6.000s  B opens ballot B-2 for session 2.
+      7.000s  * heal B - C
+      9.381s  B takes over C-1's plan for session 2, without C.
+      9.401s  C finds out by counting the votes, and leaves.
+     20.000s  The run ends.
+                A and B: stuck in session 2, hearing from no majority.
+                C: left.
+
+    """
+}
