@@ -37,6 +37,9 @@
 12. A change of host leaves everyone their seat and their standing.
 13. Lasting cuts that come together, once everyone has connected, leave the same players as on quick
     links, even if one link or all of one player's links have a steady delay of up to 2.8s.
+14. A plan that no majority has voted for is never carried out once all the members have since been
+    connected for 5s on quick links that lose nothing.
+15. A plan that may have been ratified is never replaced.
 
 ## Other rules
 - Each hop of a route goes by the listener's report alone. So a member with no recent report isn't a
@@ -60,10 +63,9 @@
 - A slow host is replaced once the proposer's reports have shown it at least the margin above the
   lowest for 3s on end, whoever was lowest. They have to show it still, with every pair connected,
   when the plan is proposed. The 3s start again with each session.
-- A plan that has a vote may be finished much later, on its old reports, even if the links have
-  healed, its host has turned slow, or an asker that it admits has been cut off. Any later ballot
-  can do that, even one that was opened to change the host. The output shows when the plan was first
-  proposed.
+- A console drops a plan if it has seen every pair connected 3s or more after it first knew of the
+  plan, and knows that no majority can have voted for it. The story doesn't mention that. Any other
+  plan that has a vote may be finished by any later ballot, on its old reports.
 - Without a majority, as in an even split or a broken pair, nobody is removed and the session waits.
   A console's majority has to both hear it and be heard by it, by any route.
 - A player whose report hasn't been renewed for 1s, by any route, can't be in the new group.

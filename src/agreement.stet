@@ -16,7 +16,7 @@ part proofs/agreement
 pub type Action =
   | hear(state: Size)  // An index among the states so far, which wraps around.
   | open_ballot
-  | propose(Reports, askers: Group)
+  | propose(Reports, askers: Group, may_drop: Bool)
   | count_votes
 
 // Returns every state that any console was ever in.
@@ -77,13 +77,13 @@ fn after(console: Membership, action: Action, states: [Membership]) -> Membershi
   match action {
     :hear(state) => next.hear(states[state % states.size].gossip())
     :open_ballot => next.open_ballot()
-    :propose(reports, askers) => if Plan.of(
+    :propose(reports, askers, may_drop) => if Plan.of(
       next.members(),
       next.standing(),
       next.election.me,
       reports,
     ) is some(plan) {
-      _ = next.propose(plan.admitting(askers))
+      _ = next.propose(plan.admitting(askers), may_drop)
     }
     :count_votes => next.count_votes()
   }

@@ -7,7 +7,8 @@ fn random_schedule(seed: Int, players: Int, steps: Int, askers: Group) -> List<(
   for step in 0..steps {
     action: Action = match rng.below(40) {
       0 => :open_ballot
-      1..=6 => :propose(reports_without([(rng.below(players), rng.below(players))]), askers)
+      1..=6 =>
+        :propose(reports_without([(rng.below(players), rng.below(players))]), askers, step % 2 == 0)
       7..=12 => :count_votes
       13..=16 => :hear(rng.below(max_players + step))
       else => :hear(max_players + step - 1 - rng.below(max_players))

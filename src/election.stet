@@ -82,25 +82,46 @@ pub fn Election.can_propose(self) -> Bool {
     and @backers().is_majority_of(@electorate)
 }
 
-// Puts a plan to the vote, if `can_propose` allows it. That's `wanted` only if no backer has voted
-// before. Otherwise an earlier plan may already have been ratified somewhere, so the latest one
-// takes its place, and the result is the ballot that it came from.
-pub fn Election.propose(edit self, wanted: Plan) -> Ballot? {
+// Puts a plan to the vote, if `can_propose` allows it. That's `wanted`, unless there's an earlier
+// plan to take over, and then the result is the ballot that it came from.
+pub fn Election.propose(edit self, wanted: Plan, may_drop: Bool = false) -> Ballot? {
   claim @only_moved_itself(old self) and @ballot() == (old self).ballot()
   claim if (old self).can_propose() {
-    @own().vote is some(vote) and vote.ballot == @ballot() and match (old self).latest_vote() {
-      some(earlier) => vote.plan == earlier.plan
-      none => vote.plan == wanted
-    }
+    @own().vote is some(vote)
+      and vote.ballot == @ballot()
+      and match (old self).vote_to_take_over(may_drop) {
+        some(earlier) => vote.plan == earlier.plan
+        none => vote.plan == wanted
+      }
   } else {
     @own() == (old self).own()
   }
 
   if not @can_propose() { return none }
-  earlier = @latest_vote()
+  earlier = @vote_to_take_over(may_drop)
   plan = if earlier is some(vote) { vote.plan } else { wanted }
   @stances[@me].vote = Vote { ballot: @ballot(), plan }
   earlier?.ballot
+}
+
+// The backers' latest plan may already have been ratified somewhere, so it's taken over. Whatever
+// the caller wishes, it's only dropped if it's known to have failed.
+pub fn Election.vote_to_take_over(self, may_drop: Bool) -> Vote? {
+  vote = try @latest_vote()
+  if may_drop and @has_failed(vote) { none } else { vote }
+}
+
+// Whether the vote's plan can never have a majority, in that ballot or an earlier one.
+pub fn Election.has_failed(self, vote: Vote) -> Bool {
+  not @possible_voters(vote).is_majority_of(@electorate)
+}
+
+// Leaves out those who have moved past the vote's ballot, and whose last vote isn't for its plan.
+// That can't hide an earlier vote that won, since a plan that wins is in every later vote.
+pub fn Election.possible_voters(self, vote: Vote) -> Group {
+  Group.matching(
+    player => @stances[player].promised <= vote.ballot or @stances[player].vote?.plan == vote.plan
+  )
 }
 
 // Returns a vote that a majority is known to have cast, if there is one.
@@ -154,6 +175,15 @@ pub fn Election.latest_vote(self) -> Vote? {
 }
 
 pub spec fn Election.own(self) -> Stance { @stances[@me] }
+
+// It's the backers' latest plan, or a new one where no earlier plan can have been ratified.
+pub spec fn Election.may_propose(self, plan: Plan) -> Bool {
+  @latest_vote()?.plan == plan or (@is_free() and plan.previous == @electorate)
+}
+
+pub spec fn Election.is_free(self) -> Bool {
+  if @latest_vote() is some(earlier) { @has_failed(earlier) }
+}
 
 // Nothing but the console's own stance has changed since `before`.
 pub spec fn Election.only_moved_itself(self, before: Election) -> Bool {

@@ -76,3 +76,30 @@ test "a late table doesn't undo a newer one" {
   consoles[1].hear(late)
   expect consoles[1].stances == before
 }
+
+// Player 0 proposes to remove the last player, who outbids it before anybody else has voted.
+fn outbid_plan(count: Int) -> List<Election> {
+  var consoles = elections(count)
+  consoles[0].open_ballot()
+  relay(edit consoles, first_players(count).players() + [0])
+  _ = consoles[0].propose(plan_without(count - 1, first_players(count)))
+  consoles[count - 1].open_ballot()
+  consoles
+}
+
+test "a plan that only half voted for can be dropped, though one of the rest has since gone" {
+  var consoles = outbid_plan(4)
+  relay(edit consoles, [0, 1])
+  relay(edit consoles, [3, 2])
+  consoles[2].open_ballot()
+  relay(edit consoles, [2, 1, 0, 2])
+  (wanted, may_drop) = (plan_without(0, first_players(4)), each(true, false))
+  _ = consoles[2].propose(wanted, may_drop)
+  expect (consoles[2].stances[2].vote?.plan == wanted) == may_drop
+}
+
+test "a plan can't be dropped while somebody's vote could have made its majority" {
+  var consoles = outbid_plan(3)
+  relay(edit consoles, [2, 0, 2])
+  expect consoles[2].propose(plan_without(0, first_players(3)), may_drop: true) == 8
+}

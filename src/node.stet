@@ -12,6 +12,7 @@ import ./membership { Gossip, Membership }
 import ./monitor { Monitor, Probe }
 import ./plan { Plan }
 import ./progress { Progress, settling_time }
+import ./staleness { PlanWatch }
 import ./steps { is_hearing, is_own_step }
 
 pub const tick_interval = 100ms
@@ -92,6 +93,7 @@ pub type Node {
   progress: Progress = Progress.new(),
   lobby: Lobby = Lobby.new(),
   host_watch: HostWatch,
+  plan_watch: PlanWatch = PlanWatch.new(),
   trouble: Trouble? = none,
   // How many it has opened in this session for plans that remove nobody.
   amending_ballots: Int = 0,
@@ -199,7 +201,9 @@ pub fn Node.tick(edit self, now: Duration, edit events: List<Event>) -> Packet {
   @progress.observe(reports, now)
   @lobby.observe(@monitor.askers(@membership.members()), reports, now)
   @host_watch.observe(@host(), @membership.members(), reports, now)
-  match @status_by(reports) {
+  status = @status_by(reports)
+  @plan_watch.observe(@membership.election.stances, status is :playing, now)
+  match status {
     :deciding => @campaign(reports, now, edit events)
     :no_majority | :unheard => if @trouble is some(trouble) { @trouble = trouble.paused(now) }
     :playing => {
@@ -331,7 +335,9 @@ fn Node.propose(edit self, plan: Plan, now: Duration, edit events: List<Event>) 
   claim is_own_step(old @membership, @membership) and @membership.remembers(old @membership)
   claim @bears_out_new(events, old events)
 
-  taken_from = @membership.propose(plan)
+  may_drop =
+    @membership.election.latest_vote() is some(earlier) and @plan_watch.is_stale(earlier.plan)
+  taken_from = @membership.propose(plan, may_drop)
   election = @membership.election
   vote = election.stances[election.me].vote else panic("a proposer votes for its own plan")
   events.push(:proposed(@membership.session() + 1, vote, taken_from))
@@ -347,6 +353,7 @@ fn Node.begin_session(edit self, previous: Group, now: Duration) {
   @trouble = none
   @amending_ballots = 0
   @host_watch.restart()
+  @plan_watch = PlanWatch.new()
   @ballot_since = none
   for member in @membership.members().players() {
     if not previous.has(member) { @progress.welcome(member, now) }
@@ -361,19 +368,21 @@ fn Node.best_plan(self, reports: Reports) -> Plan {
 // Any new vote since `before` is for an earlier vote's plan, or this console's own from `reports`.
 pub spec fn Node.proposed_only_from(self, reports: Reports, before: Membership) -> Bool {
   if @membership.election.own().vote is some(vote) and vote != before.election.own().vote {
-    match before.election.latest_vote() {
-      some(earlier) => vote.plan == earlier.plan
-      none => vote.plan.proposer == before.election.me
+    before.election.latest_vote()?.plan == vote.plan
+      or (before.election.is_free()
+        and vote.plan.proposer == before.election.me
         and vote.plan.reports == reports
-        and vote.plan.standing == before.standing()
-    }
+        and vote.plan.standing == before.standing())
   }
 }
 
 // The plan that this console has put to the vote since `before`, unless it took that over.
 pub spec fn Node.new_plan(self, before: Membership) -> Plan? {
   vote = try @membership.election.own().vote
-  if vote == before.election.own().vote or before.election.latest_vote() is not none { return none }
+  if vote == before.election.own().vote or before.election.latest_vote()?.plan == vote.plan {
+    return none
+  }
+
   vote.plan
 }
 

@@ -37,10 +37,7 @@ spec fn is_proposal(before: Election, next: Stance) -> Bool {
     and next.promised == before.ballot()
     and next.vote is some(vote)
     and vote.ballot == before.ballot()
-    and match before.latest_vote() {
-      some(earlier) => vote.plan == earlier.plan
-      none => vote.plan.previous == before.electorate
-    }
+    and before.may_propose(vote.plan)
 }
 
 // The console went on to the next session, by the votes that it counted.

@@ -3,7 +3,7 @@
 // A Trail is what an observer of every console would know. `is_sound` is the usual Paxos invariant,
 // and the lemmas show that each method of Election preserves it.
 import ./election { Ballot, Election, Ratification, Stance, Stances, Vote, may_follow, proposer_of }
-import ./group { Group, Player, majorities_overlap, max_players }
+import ./group { Group, Player, majorities_overlap, majority_exceeds, max_players }
 import ./plan { Plan }
 
 pub spec data Trail {
@@ -39,19 +39,18 @@ pub spec fn Trail.bears_out_all(self, stances: Stances) -> Bool {
   every player in 0..max_players { @bears_out(player, stances[player]) }
 }
 
-// These players all moved past `ballot` without voting in it.
-spec fn Trail.skipped(self, group: Group, ballot: Ballot) -> Bool {
-  every player in 0..max_players {
-    if group.has(player) {
-      @latest[player].promised > ballot and not @votes.has((player, ballot))
-    }
-  }
+// The player moved past `ballot` without voting in it.
+spec fn Trail.skipped(self, player: Player, ballot: Ballot) -> Bool {
+  @latest[player].promised > ballot and not @votes.has((player, ballot))
 }
 
+// Every majority has somebody who skipped it.
 spec fn Trail.is_lost(self, ballot: Ballot) -> Bool {
   opaque
-  any group: Group {
-    group.is_majority_of(@electorate) and @skipped(group, ballot)
+  every group: Group {
+    if group.is_majority_of(@electorate) {
+      any player in 0..max_players { group.has(player) and @skipped(player, ballot) }
+    }
   }
 }
 
@@ -152,11 +151,37 @@ proof fn won_is_not_lost(trail: Trail, won: Ratification) {
   require trail.confirms(won)
 
   claim not trail.is_lost(won.vote.ballot)
+}
+
+proof fn lost_without_majority(trail: Trail, ballot: Ballot, rest: Group) {
+  require not rest.is_majority_of(trail.electorate)
+
+  claim if every player: Player { rest.has(player) or trail.skipped(player, ballot) } {
+    trail.is_lost(ballot)
+  }
 
   prove every group: Group {
-    if group.is_majority_of(trail.electorate) { not trail.skipped(group, won.vote.ballot) }
+    if group.is_majority_of(trail.electorate) {
+      any player in 0..max_players { group.has(player) and not rest.has(player) }
+    }
   } by {
-    majorities_overlap(group, won.voters, trail.electorate)
+    majority_exceeds(group, rest, trail.electorate)
+  }
+}
+
+proof fn lost_to_majority(trail: Trail, ballot: Ballot, skippers: Group) {
+  require skippers.is_majority_of(trail.electorate)
+
+  claim if every player: Player { not skippers.has(player) or trail.skipped(player, ballot) } {
+    trail.is_lost(ballot)
+  }
+
+  prove every group: Group {
+    if group.is_majority_of(trail.electorate) {
+      any player in 0..max_players { group.has(player) and skippers.has(player) }
+    }
+  } by {
+    majorities_overlap(group, skippers, trail.electorate)
   }
 }
 
@@ -198,25 +223,52 @@ pub proof fn following_is_allowed(trail: Trail, player: Player, next: Stance, he
 
 pub proof fn proposing_is_allowed(trail: Trail, election: Election, vote: Vote) {
   require trail.is_sound(), trail.describes(election), election.can_propose()
-  require vote.ballot == election.ballot()
-  require match election.latest_vote() {
-    some(earlier) => vote.plan == earlier.plan
-    none => vote.plan.previous == election.electorate
-  }
+  require vote.ballot == election.ballot(), election.may_propose(vote.plan)
 
   claim trail.allows(election.me, Stance { promised: vote.ballot, vote })
 
   // The backers skipped every ballot above their latest vote.
   spec since = election.latest_vote()?.ballot else 0
   prove every lower: Ballot {
-    if lower < vote.ballot and (lower > since or lower == 0) {
-      trail.skipped(election.backers(), lower) and trail.is_lost(lower)
-    }
+    if lower < vote.ballot and (lower > since or lower == 0) { trail.is_lost(lower) }
+  } by {
+    lost_to_majority(trail, lower, election.backers())
   }
 
-  // That vote was for the same plan, and was itself safe, which covers the ballots below it.
-  prove if election.latest_vote() is not none {
-    trail.plans.get(since) == vote.plan and trail.is_safe(since, vote.plan)
+  // That vote was itself safe, which covers the ballots below it if its plan is taken over.
+  if election.latest_vote() is some(earlier) {
+    prove trail.plans.get(since) == earlier.plan and trail.is_safe(since, earlier.plan)
+    if election.has_failed(earlier) {
+      prove every lower: Ballot {
+        if lower <= since { trail.is_lost(lower) }
+      } by {
+        failure_is_final(trail, election, earlier, lower)
+      }
+    }
+  }
+}
+
+// Once a vote has failed, no plan can win in its ballot or a lower one.
+proof fn failure_is_final(trail: Trail, election: Election, failed: Vote, lower: Ballot) {
+  require trail.is_sound(), trail.describes(election), election.has_failed(failed)
+  require trail.plans.get(failed.ballot) == failed.plan, lower <= failed.ballot
+
+  claim trail.is_lost(lower)
+
+  // Otherwise every vote since `lower` would be for the same plan, so whoever's last vote is for
+  // another has skipped it.
+  if not trail.is_lost(lower) {
+    prove every ballot: Ballot {
+      if ballot >= lower and trail.plans.get(ballot) is some(plan) {
+        trail.is_safe(ballot, plan) and trail.plans.get(lower) == plan
+      }
+    }
+
+    prove every player: Player {
+      election.possible_voters(failed).has(player) or trail.skipped(player, lower)
+    }
+
+    lost_without_majority(trail, lower, election.possible_voters(failed))
   }
 }
 
