@@ -823,3 +823,21 @@ test "a plan that was ratified out of earshot is finished, though its link has h
 
     """
 }
+
+test "short outages beside a dead link remove only its newer end, and by themselves nobody" {
+  var lines = "players A B C D E F G H\n"
+  var quiet = "  0.000s  Session 1: A, B, C, D, E, F, G and H. Host: A.\n"
+  for start in 3..=18 by 3 {
+    for (second, step) in [(start, "cut * - *"), (start + 2, "heal * - *")] {
+      lines += "at {second}s {step}\n"
+      quiet += "{"{second}".pad_start(3)}.000s  * {step}\n"
+    }
+  }
+
+  quiet += " 50.000s  The run ends.\n"
+  quiet += "            A, B, C, D, E, F, G and H: playing in session 1, hosted by A.\n"
+  seed = each(1..4)
+  expect told(lines, seed) == quiet
+  expect told("{lines}at 2s loss G - H 100%", seed)
+    .contains("  A, B, C, D, E, F and G: playing in session 2, hosted by A.\n")
+}
