@@ -275,6 +275,30 @@ test "a majority that keeps losing touch still removes the dead" (seed: u32, pla
   expect not dead.any(player => roster.has(player))
 }
 
+// The links come back for long enough to connect, which takes three trips and a tick for each.
+test "any run of short outages beside a dead link removes only its newer end" (
+  seed: u32,
+  players: Players,
+) {
+  var rng = random.new(seed)
+  everyone = first_players(players).players()
+  [older, newer] = rng.sample(everyone, 2).sorted() else panic("two were drawn")
+  slowest_ms = [20, 300][rng.below(2)]
+  var lines = uneven_links(edit rng, players, slowest_ms, has_jitter: true)
+  lines += "at {rng.between(2000, 6000)}ms loss {names[older]} - {names[newer]} 100%\n"
+  var at = 3000
+  for _ in 0..rng.between(6, 12) {
+    links = if rng.chance(0.7) { "* - *" } else { random_links(edit rng, players) }
+    lines += "at {at}ms cut {links}\n"
+    at += rng.between(1200, 2000)
+    lines += "at {at}ms heal {links}\n"
+    at += rng.between(3 * (slowest_ms + 100), 1400)
+  }
+
+  expect play("{lines}run {at + 15_000}ms", seed, players).rosters()
+    == [group_of(everyone.filter(player => player != newer))]
+}
+
 // Packets only cross from a side to a later one, if at all, and no side has a majority.
 test "a session with no majority calls no vote, and is whole once it heals" (
   seed: u32,
