@@ -81,9 +81,10 @@
   about 3s each way, which is what a cut link gets. A link is working if it has a steady delay of up
   to 2.8s, or if its delay varies and every packet arrives within 1.3s. One that takes 3.5s is
   treated as cut. In between, it depends on the consoles' timing and the other links.
-- If flapping links put off a plan for 10s, in that way or by changing the best group, the latest
-  one is proposed. Time without a majority doesn't count toward those 10s, and they only start
-  again if the majority is gone for 10s on end.
+- If flapping links put off a plan for 10s, in that way or by changing the best group, it's
+  proposed as soon as the best group is as large as any in the last 10s. If some pair has been apart
+  for 5s on end, it mustn't lose a tie to one of those either. Time without a majority doesn't count
+  toward the 10s, and they only start again if the majority is gone for 10s on end.
 - Brief faults on different links add up, if they overlap for 10s so that the session is never
   whole. Whoever's link is down at that moment can be removed, even if it's only down for 2s. Heavy
   loss does the same: eight players usually lose somebody within a minute at 70%, but not at 60%.

@@ -4,7 +4,7 @@
 // whatever arrives to `receive`.
 import ./choice { can_stay, is_supported }
 import ./election { Ballot, Ratification, Vote }
-import ./group { Group, Player, nobody }
+import ./group { Group, Player, Standing, nobody }
 import ./hosting { HostWatch, Margin, is_slow }
 import ./links { Reports }
 import ./lobby { Lobby }
@@ -17,7 +17,8 @@ import ./steps { is_hearing, is_own_step }
 
 pub const tick_interval = 100ms
 
-// If flapping links keep the trouble from settling for this long, the latest best group will do.
+// If flapping links keep the trouble from settling for this long, the best group of that time will
+// do, when it's next seen.
 const max_churn = 10s
 
 // Trouble is forgotten once the majority has been gone for this long.
@@ -50,6 +51,7 @@ data Trouble {
   best: Group,
   best_since: Duration,
   churn_since: Duration,  // When it began or was last settled, moved on by each pause since.
+  recent: Map<Group, Duration> = Map(),  // When each group was last the best, moved on likewise.
   paused_since: Duration? = none,
   is_settled: Bool = false,
   ballots_opened: Int = 0,
@@ -62,6 +64,7 @@ fn Trouble.observe(edit self, best: Group, is_link_in_doubt: Bool, now: Duration
   if @paused_since.take() is some(since) {
     @best_since = now
     @churn_since += now - since
+    for _, edit seen in @recent { seen += now - since }
   }
 
   if best != @best {
@@ -69,6 +72,8 @@ fn Trouble.observe(edit self, best: Group, is_link_in_doubt: Bool, now: Duration
     @best_since = now
   }
 
+  @recent[best] = now
+  @recent.retain((_, seen) => now - seen < max_churn)
   @is_settled = now - @best_since >= settling_time and not is_link_in_doubt
   if @is_settled { @churn_since = now }
 }
@@ -79,8 +84,19 @@ fn Trouble.paused(self, now: Duration) -> Trouble? {
 }
 
 // The wait for news over slow links doesn't count as churn.
-fn Trouble.is_ripe(self, lag: Duration, now: Duration) -> Bool {
-  @is_settled or now - @churn_since >= max_churn + lag
+fn Trouble.is_overdue(self, lag: Duration, now: Duration) -> Bool {
+  now - @churn_since >= max_churn + lag
+}
+
+// Links come back one by one after an outage, so a poor group can be the best for a moment. Winning
+// a tie only counts beside a dead link, or a long-standing player with heavy loss would be waited
+// for until a lucky moment let them push somebody else out.
+fn Trouble.has_seen_better(self, standing: Standing, has_dead_link: Bool) -> Bool {
+  @recent.any((other, _) => if has_dead_link {
+    other.outranks(@best, standing)
+  } else {
+    other.size() > @best.size()
+  })
 }
 
 // One console.
@@ -294,7 +310,11 @@ fn Node.campaign(edit self, reports: Reports, now: Duration, edit events: List<E
   var trouble = @trouble else Trouble { best: plan.staying, best_since: now, churn_since: now }
   trouble.observe(plan.staying, @progress.is_in_doubt(plan.previous, now), now)
   lag = @progress.lag(plan.previous)
-  if trouble.is_ripe(lag, now) {
+  is_ripe = trouble.is_settled
+    or (trouble.is_overdue(lag, now)
+      and not trouble.has_seen_better(plan.standing, @progress.has_dead_link(plan.previous, now)))
+
+  if is_ripe {
     if @membership.election.can_propose() {
       @propose(plan.admitting(@lobby.ready(plan.staying, now)), now, edit events)
     } else if not @is_ballot_running(trouble.ballots_opened, now, lag) {

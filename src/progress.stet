@@ -11,6 +11,9 @@ pub const settling_time = 2s
 // report it. Each gets as long as a link that has gone quiet gets to come back.
 const step_time = silence_limit + settling_time
 
+// A pair that has been apart for this long on end has a dead link, and not one that's flapping.
+const dead_time = 5s
+
 // A quick link takes up to 300ms each way.
 const quick_round_trip = 600ms
 
@@ -74,6 +77,11 @@ pub fn Progress.lag(self, members: Group) -> Duration {
 
   // One direction may take the whole round trip, but a working link takes no more than a step.
   if slowest > quick_round_trip { min(slowest, step_time) * 3 } else { 0s }
+}
+
+pub fn Progress.has_dead_link(self, members: Group, now: Duration) -> Bool {
+  players = members.players()
+  players.any(a => players.any(b => @apart_since[a][b] is some(since) and now - since >= dead_time))
 }
 
 // Whether two of `members` don't connect, but have only just come apart or come a step closer.
