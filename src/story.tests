@@ -841,3 +841,24 @@ test "short outages beside a dead link remove only its newer end, and by themsel
   expect told("{lines}at 2s loss G - H 100%", seed)
     .contains("  A, B, C, D, E, F and G: playing in session 2, hosted by A.\n")
 }
+
+test "a spike of 2s on lossy links doesn't move hosting, though a slow spell left a ballot open" {
+  lines = """
+    players A B C
+    rehost 50ms
+    delay * - * 300ms
+    loss * - * 20%
+    at 2s delay A - B 350ms
+    at 4.7s delay A - B 300ms
+    at 30s delay A - B 350ms
+    at 32s delay A - B 300ms
+    run 40s
+    """
+
+  expect told(lines, 12).ends_with("  A, B and C: playing in session 1, hosted by A.\n")
+}
+
+test "on quick links that lose nothing, an earlier ballot replaces a slow host" {
+  story = told("players A B C\nrehost 100ms\npropose B\nat 5s delay A - B 200ms\nrun 10s")
+  expect story.contains("B proposes session 2, to make C the host.") and not story.contains("B-2")
+}
