@@ -483,6 +483,21 @@ test "a spike of 2s never moves hosting, on links of up to 300ms" (seed: u32, pl
   expect play(lines, seed, players).plans() == []
 }
 
+// Loss, a cut or slow links can each hide the end of the spike.
+test "a spike of 2s only moves hosting after an earlier ballot if it would have anyway" (
+  seed: u32,
+) {
+  var rng = random.new(seed)
+  players = rng.between(3, 5)
+  usual = [300, rng.below(300), rng.below(1000)][rng.below(3)]
+  var lines = "rehost 50ms\ndelay * - * {usual}ms\nloss * - * {[0, 20, 40][rng.below(3)]}%\n"
+  lines += "at 5s delay A - B {usual + 50}ms\nat 7s delay A - B {usual}ms\nrun 14s\n"
+  if rng.chance(0.3) { lines += "at 7s cut A - B\nat 7800ms heal A - B\n" }
+  earlier = "at {rng.below(5000)}ms propose {names[rng.below(players)]}"
+  expect play("{lines}{earlier}", seed, players).plans() == []
+    or play(lines, seed, players).plans() != []
+}
+
 test "a slow host is replaced, though two others lose touch for 1.5s in every 3s" {
   var lines = "rehost 100ms\ndelay A - B 200ms\nrun 8s\n"
   for at in 0..6000 by 3000 {
