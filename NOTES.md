@@ -63,6 +63,8 @@
 - A slow host is replaced once the proposer's reports have shown it at least the margin above the
   lowest for 3s on end, whoever was lowest. They have to show it still, with every pair connected,
   when the plan is proposed. The 3s start again with each session.
+- A ballot that was opened before those 3s were up can only change the host if no round trip is over
+  600ms, and no member has missed a packet in the last 1s. Otherwise its owner opens a new one.
 - A console drops a plan if it has seen every pair connected 3s or more after it first knew of the
   plan, and knows that no majority can have voted for it. The story doesn't mention that. Any other
   plan that has a vote may be finished by any later ballot, on its old reports.

@@ -6,7 +6,15 @@ import ./links { Link, Report, Reports }
 // A link that has been quiet for this long is down, and a report that hasn't been renewed expires.
 pub const silence_limit = 1s
 
-pub data DatedReport { written: Duration, report: Report, is_asking: Bool = false }
+// Each console sends a probe this often.
+pub const probe_interval = 100ms
+
+pub data DatedReport {
+  written: Duration,
+  report: Report,
+  has_gaps: Bool,  // Its author has lately missed a probe.
+  is_asking: Bool = false,
+}
 
 // What a console broadcasts. A member passes on other consoles' reports along with its own.
 pub data Probe {
@@ -29,6 +37,7 @@ pub type Monitor {
   me: Player,
   contacts: [Contact?; max_players] = [none; max_players],
   held: [HeldReport?; max_players] = [none; max_players],
+  last_gap: Duration? = none,  // When a probe last arrived without the one before it.
 }
 
 pub fn Monitor.new(me: Player) -> Monitor { Monitor { me } }
@@ -53,7 +62,7 @@ pub fn Monitor.probe(self, now: Duration) -> Probe {
 // Returns an asker's probe.
 pub fn Monitor.request(self, now: Duration) -> Probe {
   var probe = Probe { ..@probe(now), reports: [none; max_players] }
-  probe.reports[@me] = DatedReport { written: now, report: @own_report(now), is_asking: true }
+  probe.reports[@me] = DatedReport { ..@dated_report(now), is_asking: true }
   probe
 }
 
@@ -62,6 +71,10 @@ pub fn Monitor.receive(edit self, probe: Probe, now: Duration) {
     // An overtaken probe is out of date, but it shows that the link hasn't gone quiet.
     known.last_heard = now
   } else {
+    if @contacts[probe.sender] is some(last) and probe.sent - last.sent > probe_interval {
+      @last_gap = now
+    }
+
     link: Link = if probe.echoes[@me] is some(echo) { :two_way(now - echo) } else { :one_way }
     @contacts[probe.sender] = Contact { arrived: now, sent: probe.sent, link, last_heard: now }
   }
@@ -90,18 +103,31 @@ pub fn Monitor.askers(self, members: Group) -> Group {
   )
 }
 
+// Whether any of `members` has lately missed a probe, so that a round trip may be out of date.
+pub fn Monitor.has_gaps(self, members: Group, now: Duration) -> Bool {
+  members.players().any(member => @live_report(member, now)?.has_gaps != false)
+}
+
 fn Monitor.live_contact(self, peer: Player, now: Duration) -> Contact? {
   contact = try @contacts[peer]
   if now - contact.last_heard < silence_limit { contact } else { none }
 }
 
 fn Monitor.live_report(self, author: Player, now: Duration) -> DatedReport? {
-  if author == @me {
-    return DatedReport { written: now, report: @own_report(now) }
-  }
-
+  if author == @me { return @dated_report(now) }
   held = try @held[author]
   if now - held.arrived < silence_limit { held.dated } else { none }
+}
+
+fn Monitor.dated_report(self, now: Duration) -> DatedReport {
+  var has_gaps = @last_gap is some(time) and now - time < silence_limit
+  for peer in 0..max_players {
+    if @live_contact(peer, now) is some(contact) and now - contact.arrived > probe_interval {
+      has_gaps = true
+    }
+  }
+
+  DatedReport { written: now, report: @own_report(now), has_gaps }
 }
 
 fn Monitor.own_report(self, now: Duration) -> Report {

@@ -58,3 +58,14 @@ test "a request carries only its sender's report, and passing that on isn't a re
   expect ann.own_report(100ms)[1] == :two_way(0ms)
   expect ann.probe(200ms).reports[1] == request.reports[1] and not ann.probe(200ms).is_request()
 }
+
+test "a missing probe is a gap until a second after the next, and the report tells of it" {
+  var ann = Monitor.new(0), bo = Monitor.new(1)
+  pair = Group.matching(player => player < 2)
+  for tick in 0..20 {
+    now = tick * probe_interval
+    if tick != 5 { bo.receive(ann.probe(now), now) }
+    ann.receive(bo.probe(now + 50ms), now + 50ms)
+    expect ann.has_gaps(pair, now + 50ms) == (5 <= tick < 16)
+  }
+}

@@ -9,13 +9,13 @@ import ./hosting { HostWatch, Margin, is_slow }
 import ./links { Reports }
 import ./lobby { Lobby }
 import ./membership { Gossip, Membership }
-import ./monitor { Monitor, Probe }
+import ./monitor { Monitor, Probe, probe_interval }
 import ./plan { Plan }
 import ./progress { Progress, settling_time }
 import ./staleness { PlanWatch }
 import ./steps { is_hearing, is_own_step }
 
-pub const tick_interval = 100ms
+pub const tick_interval = probe_interval
 
 // If flapping links keep the trouble from settling for this long, the best group of that time will
 // do, when it's next seen.
@@ -339,12 +339,22 @@ fn Node.amend(edit self, askers: Group, reports: Reports, now: Duration, edit ev
     }
   }
 
-  if @membership.election.can_propose() {
+  is_backed = @membership.election.can_propose()
+  if is_backed and (askers != nobody or @is_slowness_confirmed(now)) {
     @propose(@best_plan(reports).admitting(askers), now, edit events)
-  } else if not @is_ballot_running(@amending_ballots, now) {
+  } else if is_backed or not @is_ballot_running(@amending_ballots, now) {
     @open_ballot(now, edit events)
     @amending_ballots += 1
   }
+}
+
+// Lost probes or slow links can make a spike seem to last until a move is due. A ballot that's
+// opened after that takes a round trip to be backed, which brings fresher reports. An earlier one
+// skips that, so it will only do if the links are quick and losing nothing.
+fn Node.is_slowness_confirmed(self, now: Duration) -> Bool {
+  if @ballot_since is some(opened) and @host_watch.is_due(opened) { return true }
+  members = @membership.members()
+  @progress.lag(members) == 0s and not @monitor.has_gaps(members, now)
 }
 
 fn Node.is_ballot_running(self, ballots_opened: Int, now: Duration, lag: Duration = 0s) -> Bool {
