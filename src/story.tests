@@ -862,3 +862,32 @@ test "on quick links that lose nothing, an earlier ballot replaces a slow host" 
   story = told("players A B C\nrehost 100ms\npropose B\nat 5s delay A - B 200ms\nrun 10s")
   expect story.contains("B proposes session 2, to make C the host.") and not story.contains("B-2")
 }
+
+test "a run that ends before the links have connected leaves everyone playing" {
+  expect told("players A B C\nrun 50ms\n") == """
+      0.000s  Session 1: A, B and C. Host: A.
+      0.050s  The run ends.
+                A, B and C: playing in session 1, hosted by A.
+
+    """
+}
+
+test "a cut only shows in the ending after 1s" {
+  expect told("players A B C\nguests D\nhost B\ncut A - *\nrun 999ms\n") == """
+      0.000s  Session 1: A, B and C. Host: B.
+      0.000s  * cut A - *
+      0.999s  The run ends.
+                A, B and C: playing in session 1, hosted by B.
+                D: never asked to join.
+
+    """
+  expect told("players A B C\nguests D\nhost B\ncut A - *\nrun 1s\n") == """
+      0.000s  Session 1: A, B and C. Host: B.
+      0.000s  * cut A - *
+      1.000s  The run ends.
+                A: stuck in session 1, hearing from no majority.
+                B and C: in session 1, with broken links and no decision yet.
+                D: never asked to join.
+
+    """
+}
