@@ -891,3 +891,17 @@ test "a cut only shows in the ending after 1s" {
 
     """
 }
+
+test "every player ends any run of under 1s as playing in session 1" (
+  seed: u32,
+  consoles: Players,
+) {
+  var rng = random.new(seed)
+  players = rng.between(1, consoles)
+  var links = Wiring.new(players, consoles - players)
+  links.set_delays(0s, [0ms, 20ms, 300ms, 2800ms], edit rng)
+  if rng.chance(0.5) { links.break_links(0s, edit rng) }
+  story = told("{links.script}join *\npropose A\nrun {rng.between(1, 999)}ms", seed)
+  founders = staying_line(links.everyone()[..players]).trim_prefix("Staying: ").trim_suffix(".")
+  expect story.contains("  {founders}: playing in session 1, hosted by A.\n")
+}
