@@ -77,6 +77,7 @@
 - If the last round trip that was measured between any two members is over 600ms, a removal waits
   longer: by three times the slowest, and by 9s at most. That's added to a pair's 2s apart, to the
   10s of flapping, and to the time that each of its ballots gets.
+- In a run shorter than 1s, every player ends as playing in session 1, since no link is down yet.
 - Any packet ends a link's silence, even one that a newer packet has overtaken.
 - On quick links, of up to 300ms each way, a single outage of up to 2s removes nobody.
 - Until a packet arrives, no console can tell a slow link from a cut one, so rule 6 has an edge at

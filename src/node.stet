@@ -9,7 +9,7 @@ import ./hosting { HostWatch, Margin, is_slow }
 import ./links { Reports }
 import ./lobby { Lobby }
 import ./membership { Gossip, Membership }
-import ./monitor { Monitor, Probe, probe_interval }
+import ./monitor { Monitor, Probe, probe_interval, silence_limit }
 import ./plan { Plan }
 import ./progress { Progress, settling_time }
 import ./staleness { PlanWatch }
@@ -134,7 +134,12 @@ pub fn Node.host(self) -> Player { @membership.history.last()?.vote.plan.host el
 pub fn Node.is_asking(self) -> Bool { @wants_seat and not @membership.is_member() }
 pub fn Node.is_silent(self) -> Bool { @is_guest and not @wants_seat }
 
-pub fn Node.status(self, now: Duration) -> Status { @status_by(@monitor.reports(now)) }
+// `now` counts from the console's start. Every link is reported silent at first, but none is down
+// until it has been quiet for the whole limit.
+pub fn Node.status(self, now: Duration) -> Status {
+  if @membership.is_member() and now < silence_limit { return :playing }
+  @status_by(@monitor.reports(now))
+}
 
 fn Node.status_by(self, reports: Reports) -> Status {
   claim if is_supported(@membership.members(), @membership.members(), reports) {
