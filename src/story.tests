@@ -747,6 +747,26 @@ test "a cut to a slow player and a quick one costs neither their seat" {
   expect story.contains("  A, C and D: playing in session 2, hosted by A.\n")
 }
 
+test "on quick links, the same cut waits no longer than it has to" {
+  expect told("players A B C D\nat 20s cut B > C,D\nrun 30s\n") == """
+      0.000s  Session 1: A, B, C and D. Host: A.
+     20.000s  * cut B > C,D
+     23.089s  C opens ballot C-1 for session 2.
+     23.289s  C proposes session 2, without B.
+     23.347s  Session 2 is ratified: B counts 3 of 4 votes in ballot C-1.
+                Voted: A, B and C.
+                Staying: A, C and D.
+                Host: A, whose worst round trip is 40ms. C's is the same, but A joined first.
+                B leaves: B isn't heard by C or D.
+                  The largest group with B has 2, and this one has 3.
+     23.347s  B finds out by counting the votes, and leaves.
+     30.000s  The run ends.
+                A, C and D: playing in session 2, hosted by A.
+                B: left.
+
+    """
+}
+
 // B proposes to remove C, but has been outbid, and the link heals before anybody else votes.
 const dropped_removal = "players A B C\ndelay C - A 60ms\nat 2s cut B - C\nat 5100ms heal B - C\n"
 
