@@ -1,21 +1,9 @@
 # Notes
 
 ## Open questions about the spec
-- **Do rules 10 and 11 go by the reports, or by the real delays?** They go by the reports, as the
-  ticket's 3s do, since a console knows nothing else. The two differ in these cases:
-  - A round trip stands until its link is called down. So a 2s spike can show for 3s, and move
-    hosting, if the link is cut as the spike ends, or loses about half of its packets. Such a link
-    isn't counted as otherwise quick.
-  - A change of delay that the proposer hasn't yet seen can make its choice wrong, and a second move
-    then puts that right. That takes a change around the time of the vote, or links so slow that
-    even the best host's round trip is near 3s. A longer wait on slow links would close only the
-    second of those.
-- **Does a change of host begin a new session?** It does, since one session number never has two
-  hosts. So it takes a majority, and the story shows its ballot before it tells of the move.
-- **Does a change of host take in askers who are ready?** It doesn't, since it's only a change of
-  host. They join when they would have, and the host is then chosen again.
-- **What's the worst round trip of a member with a broken link?** It isn't known, so that member
-  doesn't count as the lowest. The host is judged by the links that it still has.
+- **In rule 14, do votes from different ballots add up to a majority?** They do. A console only
+  passes on its latest vote, so nobody can tell that such a plan wasn't ratified, and rule 15 keeps
+  it. It takes a plan that's outbid, taken over and outbid again, just as its cause goes away.
 
 ## Rules that must always hold
 1. One session number never has two different rosters or hosts, on any console.
@@ -31,9 +19,10 @@
 7. Everyone who is removed gets a reason, which is true of the agreed reports.
 8. Only ready askers join, and no larger set of them could have.
 9. An asker never votes, proposes, counts toward a majority, or carries members' reports or votes.
-10. Unless somebody leaves or joins, hosting never moves for less than the `rehost` margin, or for a
-    spike of 2s on otherwise quick links. Without a margin, it doesn't move at all.
-11. While the players stay the same and their delays are steady, hosting moves once at most.
+10. Unless somebody leaves or joins, hosting never moves for less than the `rehost` margin by the
+    reports, or for a spike of 2s on otherwise quick links. A link that's cut as the spike ends, or
+    has heavy loss, doesn't count as one. Without a margin, hosting doesn't move at all.
+11. While the players stay the same and the reported delays are steady, hosting moves once at most.
 12. A change of host leaves everyone their seat and their standing.
 13. Lasting cuts that come together, once everyone has connected, leave the same players as on quick
     links, even if one link or all of one player's links have a steady delay of up to 2.8s.
@@ -65,6 +54,9 @@
   when the plan is proposed. The 3s start again with each session.
 - A ballot that was opened before those 3s were up can only change the host if no round trip is over
   600ms, and no member has missed a packet in the last 1s. Otherwise its owner opens a new one.
+- A member with a broken link doesn't count as the lowest. The host is judged by the links that it
+  still has.
+- A change of host takes in no askers. They join when they would have, and the host is chosen again.
 - A console drops a plan if it has seen every pair connected 3s or more after it first knew of the
   plan, and knows that no majority can have voted for it. The story doesn't mention that. Any other
   plan that has a vote may be finished by any later ballot, on its old reports.
