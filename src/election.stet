@@ -176,11 +176,12 @@ pub fn Election.latest_vote(self) -> Vote? {
 
 pub spec fn Election.own(self) -> Stance { @stances[@me] }
 
-// It's the backers' latest plan, or a new one where no earlier plan can have been ratified.
+// It's the backers' latest plan, or a new one if the console is free to choose.
 pub spec fn Election.may_propose(self, plan: Plan) -> Bool {
   @latest_vote()?.plan == plan or (@is_free() and plan.previous == @electorate)
 }
 
+// No earlier plan can have been ratified.
 pub spec fn Election.is_free(self) -> Bool {
   if @latest_vote() is some(earlier) { @has_failed(earlier) }
 }

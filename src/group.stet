@@ -67,12 +67,6 @@ pub proof fn majorities_overlap(a: Group, b: Group, whole: Group) {
   claim any player in 0..max_players { a.has(player) and b.has(player) }
 }
 
-pub proof fn majority_exceeds(majority: Group, rest: Group, whole: Group) {
-  require majority.is_majority_of(whole), not rest.is_majority_of(whole)
-
-  claim any player in 0..max_players { majority.has(player) and not rest.has(player) }
-}
-
 // Who joined before whom. Those who joined together share a cohort, and rank by their numbers.
 pub data Standing { cohorts: [Int; max_players] = [0; max_players] }
 

@@ -3,7 +3,7 @@
 // A Trail is what an observer of every console would know. `is_sound` is the usual Paxos invariant,
 // and the lemmas show that each method of Election preserves it.
 import ./election { Ballot, Election, Ratification, Stance, Stances, Vote, may_follow, proposer_of }
-import ./group { Group, Player, majorities_overlap, majority_exceeds, max_players }
+import ./group { Group, Player, majorities_overlap, max_players }
 import ./plan { Plan }
 
 pub spec data Trail {
@@ -158,14 +158,6 @@ proof fn lost_without_majority(trail: Trail, ballot: Ballot, rest: Group) {
 
   claim if every player: Player { rest.has(player) or trail.skipped(player, ballot) } {
     trail.is_lost(ballot)
-  }
-
-  prove every group: Group {
-    if group.is_majority_of(trail.electorate) {
-      any player in 0..max_players { group.has(player) and not rest.has(player) }
-    }
-  } by {
-    majority_exceeds(group, rest, trail.electorate)
   }
 }
 
