@@ -1,12 +1,8 @@
 # Notes
 
-## Open questions about the spec
-- **In rule 14, do votes from different ballots add up to a majority?** They do. A console only
-  passes on its latest vote, so nobody can tell that such a plan wasn't ratified, and rule 15 keeps
-  it. It takes a plan that's outbid, taken over and outbid again, just as its cause goes away.
-
 ## Rules that must always hold
-1. One session number never has two different rosters or hosts, on any console.
+1. One session number never has two different rosters or hosts, on any console. So a plan that may
+   have been ratified is never replaced.
 2. Nobody is removed or gets a seat until more than half of the old session has voted for that group
    and host.
 3. Everyone who stays can hear the vote, and every pair in the new group connects both ways, by the
@@ -27,8 +23,8 @@
 13. Lasting cuts that come together, once everyone has connected, leave the same players as on quick
     links, even if one link or all of one player's links have a steady delay of up to 2.8s.
 14. A plan that no majority has voted for is never carried out once all the members have since been
-    connected for 5s on quick links that lose nothing.
-15. A plan that may have been ratified is never replaced.
+    connected for 5s on quick links that lose nothing. Votes for one plan in different ballots add
+    up to a majority, since nobody can tell that such a plan wasn't ratified.
 
 ## Other rules
 - Each hop of a route goes by the listener's report alone. So a member with no recent report isn't a
