@@ -925,3 +925,145 @@ test "every player ends any run of under 1s as playing in session 1" (
   founders = staying_line(links.everyone()[..players]).trim_prefix("Staying: ").trim_suffix(".")
   expect story.contains("  {founders}: playing in session 1, hosted by A.\n")
 }
+
+test "a comeback is told in full, from the removal to the tie that it then loses" {
+  story =
+    told("players A B C D\njoin *\nat 2s cut A - *\nat 10s heal * - *\nat 30s cut A - D\nrun 50s\n")
+  expect story == """
+      0.000s  Session 1: A, B, C and D. Host: A.
+      0.000s  * join *
+      2.000s  * cut A - *
+      4.981s  B opens ballot B-1 for session 2.
+      4.989s  C opens ballot C-1 for session 2.
+      5.189s  C proposes session 2, without A.
+      5.301s  Session 2 is ratified: D counts 3 of 4 votes in ballot C-1.
+                Voted: B, C and D.
+                Staying: B, C and D.
+                Host: B, whose worst round trip is 40ms. C's is the same, but B joined first.
+                A leaves: the proposer had no recent link report from A.
+     10.000s  * heal * - *
+     10.028s  A finds out from D, and leaves.
+     15.381s  B opens ballot B-1 for session 3.
+     15.389s  C opens ballot C-1 for session 3.
+     15.589s  C proposes session 3, with A.
+     15.609s  Session 3 is ratified: B counts 2 of 3 votes in ballot C-1.
+                Voted: B and C.
+                Staying: B, C and D.
+                Joining: A.
+                Host: B, whose worst round trip is 40ms. C's is the same, but B joined first.
+     15.701s  A finds out from B, and joins.
+     30.000s  * cut A - D
+     33.008s  D opens ballot D-1 for session 4.
+     33.027s  A opens ballot A-1 for session 4.
+     33.208s  D proposes session 4, without A.
+     33.301s  Session 4 is ratified: A counts 3 of 4 votes in ballot D-1.
+                Voted: A, B and D.
+                Staying: B, C and D.
+                Host: B, whose worst round trip is 40ms. C's is the same, but B joined first.
+                A leaves: A has no link with D.
+                  A group with A is just as large, but the tie goes to D, who joined earlier.
+     33.301s  A finds out by counting the votes, and leaves.
+     50.000s  The run ends.
+                A: waiting to join, not connected with D.
+                B, C and D: playing in session 4, hosted by B.
+
+    """
+}
+
+test "a one-way cut is told in full, on links with loss and jitter" {
+  story =
+    told("players A B C D E\nloss * - * 20%\njitter E - * 80ms\nat 5s cut E > B,C\nrun 30s\n", 3)
+  expect story == """
+      0.000s  Session 1: A, B, C, D and E. Host: A.
+      0.000s  * loss * - * 20%
+      0.000s  * jitter E - * 80ms
+      5.000s  * cut E > B,C
+      8.163s  B opens ballot B-1 for session 2.
+      8.164s  A opens ballot A-1 for session 2.
+      8.173s  C opens ballot C-1 for session 2.
+      8.373s  C proposes session 2, without E.
+      8.461s  Session 2 is ratified: A counts 3 of 5 votes in ballot C-1.
+                Voted: A, C and D.
+                Staying: A, B, C and D.
+                Host: A, whose worst round trip is 40ms. B's is the same, but A joined first.
+                E leaves: E isn't heard by B or C.
+                  The largest group with E has 3, and this one has 4.
+      8.469s  E finds out by counting the votes, and leaves.
+     30.000s  The run ends.
+                A, B, C and D: playing in session 2, hosted by A.
+                E: left.
+
+    """
+}
+
+test "a removal beside a slow link is told in full, with its longer wait" {
+  story = told("players A B C\ndelay A - B 2.5s\nat 20s cut * > B\n")
+  expect story == """
+      0.000s  Session 1: A, B and C. Host: A.
+      0.000s  * delay A - B 2.5s
+     20.000s  * cut * > B
+     34.589s  C opens ballot C-1 for session 2.
+     34.689s  C proposes session 2, without B.
+     34.709s  Session 2 is ratified: A counts 2 of 3 votes in ballot C-1.
+                Voted: A and C.
+                Staying: A and C.
+                Host: A, whose worst round trip is 40ms. C's is the same, but A joined first.
+                B leaves: B can't hear A or C.
+                  B can't hear the vote, by any route.
+     50.000s  The run ends.
+                A and C: playing in session 2, hosted by A.
+                B: stuck in session 1, hearing from no majority, and unaware of being removed.
+
+    """
+}
+
+test "the vote after a dropped plan is told in full, and takes nothing over" {
+  story = told("{dropped_removal}at 60s cut A - B\nrun 90s\n")
+  expect story == """
+      0.000s  Session 1: A, B and C. Host: A.
+      0.000s  * delay C - A 60ms
+      2.000s  * cut B - C
+      5.081s  B opens ballot B-1 for session 2.
+      5.089s  C opens ballot C-1 for session 2.
+      5.100s  * heal B - C
+      5.181s  B proposes session 2, without C.
+     60.000s  * cut A - B
+     62.981s  B opens ballot B-2 for session 2.
+     63.027s  A opens ballot A-2 for session 2.
+     63.181s  B proposes session 2, without B.
+     63.201s  Session 2 is ratified: C counts 2 of 3 votes in ballot B-2.
+                Voted: B and C.
+                Staying: A and C.
+                Host: A, whose worst round trip is 120ms. C's is the same, but A joined first.
+                B leaves: B has no link with A.
+                  A group with B is just as large, but the tie goes to A, who joined earlier.
+     63.309s  B finds out from C, and leaves.
+     90.000s  The run ends.
+                A and C: playing in session 2, hosted by A.
+                B: left.
+
+    """
+}
+
+test "on lossy links, an earlier ballot gives way to a new one to replace a slow host" {
+  story = told(
+    "players A B C\nrehost 100ms\nloss * - * 20%\npropose B\nat 5s delay A - B 200ms\nrun 15s\n"
+  )
+  expect story == """
+      0.000s  Session 1: A, B and C. Host: A.
+      0.000s  * loss * - * 20%
+      0.000s  * propose B
+      0.000s  B opens ballot B-1 for session 2.
+      5.000s  * delay A - B 200ms
+      8.281s  B opens ballot B-2 for session 2.
+      8.327s  A opens ballot A-2 for session 2.
+      8.581s  B proposes session 2, to make C the host.
+      8.601s  Session 2 is ratified: C counts 2 of 3 votes in ballot B-2.
+                Voted: B and C.
+      8.601s  C takes over as host from A.
+                Host: C, whose worst round trip is 40ms. A's is 400ms.
+     15.000s  The run ends.
+                A, B and C: playing in session 2, hosted by C.
+
+    """
+}
