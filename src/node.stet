@@ -4,25 +4,19 @@
 // whatever arrives to `receive`.
 import ./choice { can_stay, is_supported }
 import ./election { Ballot, Ratification, Vote }
-import ./group { Group, Player, Standing, nobody }
+import ./group { Group, Player, nobody }
 import ./hosting { HostWatch, Margin, is_slow }
 import ./links { Reports }
 import ./lobby { Lobby }
 import ./membership { Gossip, Membership }
 import ./monitor { Monitor, Probe, probe_interval, silence_limit }
 import ./plan { Plan }
-import ./progress { Progress, settling_time }
+import ./progress { Progress }
 import ./staleness { PlanWatch }
 import ./steps { is_hearing, is_own_step }
+import ./trouble { Trouble, news_lag }
 
 pub const tick_interval = probe_interval
-
-// If flapping links keep the trouble from settling for this long, the best group of that time will
-// do, when it's next seen.
-const max_churn = 10s
-
-// Trouble is forgotten once the majority has been gone for this long.
-const max_pause = 10s
 
 // A ballot gets this long before it's outbid, and this much more for each that the console has
 // already opened, so that rivals on slow links eventually leave one of them time to win.
@@ -46,59 +40,6 @@ pub type Status =
   | never_asked               // It's a guest that hasn't asked for a seat.
   | waiting(unlinked: Group)  // It's asking, and has no two-way link with these members.
 
-// A spell in which somebody has to leave. It's paused while there's no majority to vote on it.
-data Trouble {
-  best: Group,
-  best_since: Duration,
-  churn_since: Duration,  // When it began or was last settled, moved on by each pause since.
-  recent: Map<Group, Duration> = Map(),  // When each group was last the best, moved on likewise.
-  paused_since: Duration? = none,
-  is_settled: Bool = false,
-  ballots_opened: Int = 0,
-}
-
-// It's settled once the best group has stayed the same for a while, and no link is in doubt.
-fn Trouble.observe(edit self, best: Group, is_link_in_doubt: Bool, now: Duration) {
-  // After a pause it has to settle again, or the first reports from a healing split would be acted
-  // on at once. The churn goes on from where it was, so that a flapping majority still decides.
-  if @paused_since.take() is some(since) {
-    @best_since = now
-    @churn_since += now - since
-    for _, edit seen in @recent { seen += now - since }
-  }
-
-  if best != @best {
-    @best = best
-    @best_since = now
-  }
-
-  @recent[best] = now
-  @recent.retain((_, seen) => now - seen < max_churn)
-  @is_settled = now - @best_since >= settling_time and not is_link_in_doubt
-  if @is_settled { @churn_since = now }
-}
-
-fn Trouble.paused(self, now: Duration) -> Trouble? {
-  since = @paused_since else now
-  if now - since < max_pause { Trouble { ..self, paused_since: since } } else { none }
-}
-
-// The wait for news over slow links doesn't count as churn.
-fn Trouble.is_overdue(self, lag: Duration, now: Duration) -> Bool {
-  now - @churn_since >= max_churn + lag
-}
-
-// Links come back one by one after an outage, so a poor group can be the best for a moment. Winning
-// a tie only counts beside a dead link, or a long-standing player with heavy loss would be waited
-// for until a lucky moment let them push somebody else out.
-fn Trouble.has_seen_better(self, standing: Standing, has_dead_link: Bool) -> Bool {
-  @recent.any((other, _) => if has_dead_link {
-    other.outranks(@best, standing)
-  } else {
-    other.size() > @best.size()
-  })
-}
-
 // One console.
 pub type Node {
   pub readonly membership: Membership,
@@ -111,7 +52,8 @@ pub type Node {
   host_watch: HostWatch,
   plan_watch: PlanWatch = PlanWatch.new(),
   trouble: Trouble? = none,
-  // How many it has opened in this session for plans that remove nobody.
+  // How many it has opened in this spell of trouble, and in this session to remove nobody.
+  removing_ballots: Int = 0,
   amending_ballots: Int = 0,
   // When this session's highest ballot was first seen, or was given its plan by this console.
   ballot_since: Duration? = none,
@@ -312,19 +254,15 @@ fn Node.campaign(edit self, reports: Reports, now: Duration, edit events: List<E
 
   plan = @best_plan(reports)
   prove plan.staying != plan.previous or is_supported(plan.previous, plan.previous, reports)
-  var trouble = @trouble else Trouble { best: plan.staying, best_since: now, churn_since: now }
-  trouble.observe(plan.staying, @progress.is_in_doubt(plan.previous, now), now)
-  lag = @progress.lag(plan.previous)
-  is_ripe = trouble.is_settled
-    or (trouble.is_overdue(lag, now)
-      and not trouble.has_seen_better(plan.standing, @progress.has_dead_link(plan.previous, now)))
-
-  if is_ripe {
+  if @trouble is none { @removing_ballots = 0 }
+  var trouble = @trouble else Trouble.new(plan.staying, now)
+  trouble.observe(plan.staying, plan.previous, @progress, now)
+  if trouble.is_ripe(plan.previous, plan.standing, @progress, now) {
     if @membership.election.can_propose() {
       @propose(plan.admitting(@lobby.ready(plan.staying, now)), now, edit events)
-    } else if not @is_ballot_running(trouble.ballots_opened, now, lag) {
+    } else if not @is_ballot_running(@removing_ballots, now, news_lag(plan.previous, @progress)) {
       @open_ballot(now, edit events)
-      trouble.ballots_opened += 1
+      @removing_ballots += 1
     }
   }
 
@@ -359,7 +297,7 @@ fn Node.amend(edit self, askers: Group, reports: Reports, now: Duration, edit ev
 fn Node.is_slowness_confirmed(self, now: Duration) -> Bool {
   if @ballot_since is some(opened) and @host_watch.is_due(opened) { return true }
   members = @membership.members()
-  @progress.lag(members) == 0s and not @monitor.has_gaps(members, now)
+  @progress.is_quick(members) and not @monitor.has_gaps(members, now)
 }
 
 fn Node.is_ballot_running(self, ballots_opened: Int, now: Duration, lag: Duration = 0s) -> Bool {

@@ -89,21 +89,6 @@ test "nor can one that flaps in step with the timers" {
   expect room.consoles[0].membership.session() > 1
 }
 
-test "a larger group is waited for, and so is a tie's winner beside a dead link, but only for 10s" {
-  (best, has_dead_link, is_worse) = each(
-    (group_of([0]), false, true),
-    (group_of([1, 2]), true, true),
-    (group_of([1, 2]), false, false),
-  )
-  var trouble = Trouble { best: group_of([0, 1]), best_since: 0s, churn_since: 0s }
-  trouble.observe(group_of([0, 1]), true, 0s)
-  trouble = trouble.paused(1s) else panic("the pause has only begun")
-  for now in [6s, 14_999ms, 15s] {
-    trouble.observe(best, true, now)
-    expect trouble.has_seen_better(Standing {}, has_dead_link) == (is_worse and now < 15s)
-  }
-}
-
 test "a console that has left can't be made to open a ballot" {
   var room = Room.new(3)
   room.run(4s, (from, to) => from + to != 3)

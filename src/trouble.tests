@@ -1,4 +1,5 @@
 import ./helpers { first_players, group_of, reports_without, set_link }
+import ./links { Link, Reports }
 
 // Player 0 reports `link` to player 1, who hears nothing back.
 fn reporting(link: Link) -> Reports {
@@ -15,7 +16,7 @@ fn doubt_after(history: [Reports], members: Group = first_players(3)) -> Duratio
     progress.observe(reports, now)
   }
 
-  while progress.is_in_doubt(members, now + waited) { waited += 1ms }
+  while is_in_doubt(members, progress, now + waited) { waited += 1ms }
   waited
 }
 
@@ -52,8 +53,8 @@ test "joining is a step forward for a link that still looks broken, but not for 
   progress.observe(before, 0s)
   progress.welcome(0, 10s)
   progress.observe(reporting(:one_way), 10s)
-  expect progress.is_in_doubt(first_players(3), 10s + doubt - 1ms)
-  expect not progress.is_in_doubt(first_players(3), 10s + doubt)
+  expect is_in_doubt(first_players(3), progress, 10s + doubt - 1ms)
+  expect not is_in_doubt(first_players(3), progress, 10s + doubt)
 }
 
 test "a slow link adds three trips of up to 3s, even once it's cut, but not if it's an outsider's" {
@@ -62,4 +63,20 @@ test "a slow link adds three trips of up to 3s, even once it's cut, but not if i
   set_link(edit slow, 2, 1, :two_way(round_trip))
   history = [slow, reports_without([(0, 1), (1, 2)])]
   expect doubt_after(history) == doubt and doubt_after(history, first_players(2)) == 2s
+}
+
+test "a larger group is waited for, and so is a tie's winner beside a dead link, but only for 10s" {
+  (best, is_beside_dead_link, is_worse) = each(
+    (group_of([0]), false, true),
+    (group_of([1, 2]), true, true),
+    (group_of([1, 2]), false, false),
+  )
+  (members, progress) = (first_players(3), Progress.new())
+  var trouble = Trouble.new(group_of([0, 1]), 0s)
+  trouble.observe(group_of([0, 1]), members, progress, 0s)
+  trouble = trouble.paused(1s) else panic("the pause has only begun")
+  for now in [6s, 14_999ms, 15s] {
+    trouble.observe(best, members, progress, now)
+    expect trouble.has_seen_better(Standing {}, is_beside_dead_link) == (is_worse and now < 15s)
+  }
 }
