@@ -1,7 +1,8 @@
-// The rules that each console follows. They decide when to call a vote, and leave what's safe to
-// vote for to Membership. The caller supplies the clock and the network: it calls `tick` every
-// `tick_interval`, sends the result to every peer unless the console `is_silent`, and passes
-// whatever arrives to `receive`.
+// The rules that each console follows. At each tick it shows its reports to its timers, asks them
+// whether there's a goal to vote on, and campaigns for it. What's safe to vote for is left to
+// Membership. The caller supplies the clock and the network: it calls `tick` every `tick_interval`,
+// sends the result to every peer unless the console `is_silent`, and passes whatever arrives to
+// `receive`.
 import ./choice { can_stay, is_supported }
 import ./election { Ballot, Ratification, Vote }
 import ./group { Group, Player, nobody }
@@ -10,6 +11,7 @@ import ./links { Reports }
 import ./lobby { Lobby }
 import ./membership { Gossip, Membership }
 import ./monitor { Monitor, Probe, probe_interval, silence_limit }
+import ./pacing { Goal, Pacer }
 import ./plan { Plan }
 import ./progress { Progress }
 import ./staleness { PlanWatch }
@@ -17,10 +19,6 @@ import ./steps { is_hearing, is_own_step }
 import ./trouble { Trouble, news_lag }
 
 pub const tick_interval = probe_interval
-
-// A ballot gets this long before it's outbid, and this much more for each that the console has
-// already opened, so that rivals on slow links eventually leave one of them time to win.
-const ballot_time = 2s
 
 pub data Packet { gossip: Gossip, probe: Probe }
 
@@ -40,6 +38,9 @@ pub type Status =
   | never_asked               // It's a guest that hasn't asked for a seat.
   | waiting(unlinked: Group)  // It's asking, and has no two-way link with these members.
 
+// What a console does next about its goal.
+type Tactic = propose | open_ballot | wait
+
 // One console.
 pub type Node {
   pub readonly membership: Membership,
@@ -52,11 +53,7 @@ pub type Node {
   host_watch: HostWatch,
   plan_watch: PlanWatch = PlanWatch.new(),
   trouble: Trouble? = none,
-  // How many it has opened in this spell of trouble, and in this session to remove nobody.
-  removing_ballots: Int = 0,
-  amending_ballots: Int = 0,
-  // When this session's highest ballot was first seen, or was given its plan by this console.
-  ballot_since: Duration? = none,
+  pacer: Pacer = Pacer.new(),
 }
 
 pub fn Node.new(me: Player, founders: Group, first_host: Player, margin: Margin?) -> Node {
@@ -161,33 +158,9 @@ pub fn Node.tick(edit self, now: Duration, edit events: List<Event>) -> Packet {
   }
 
   reports = @monitor.reports(now)
-  @progress.observe(reports, now)
-  @lobby.observe(@monitor.askers(@membership.members()), reports, now)
-  @host_watch.observe(@host(), @membership.members(), reports, now)
   status = @status_by(reports)
-  @plan_watch.observe(@membership.election.stances, status is :playing, now)
-  match status {
-    :deciding => @campaign(reports, now, edit events)
-    :no_majority | :unheard => if @trouble is some(trouble) { @trouble = trouble.paused(now) }
-    :playing => {
-      @trouble = none
-      if @lobby.is_due(@membership.members(), now) {
-        askers = @lobby.ready(@membership.members(), now)
-        proof group.has_somebody(askers)
-        prove every asker: Player {
-          if askers.has(asker) {
-            not @membership.members().has(asker)
-              and reports.connects_with_all(asker, @membership.members())
-          }
-        }
-
-        @amend(askers, reports, now, edit events)
-      } else if @host_watch.is_due(now) {
-        @amend(nobody, reports, now, edit events)
-      }
-    }
-    :left | :never_asked | :waiting(_) => @trouble = none
-  }
+  @observe(status, reports, now)
+  if @goal(status, now) is some(goal) { @campaign(goal, reports, now, edit events) }
 
   probe = if @is_asking() { @monitor.request(now) } else { @monitor.probe(now) }
   Packet { gossip: @membership.gossip(), probe }
@@ -217,7 +190,7 @@ pub fn Node.receive(
   if @membership.session() > session {
     events.push(:learned(@membership.session(), sender))
   } else if @membership.election.ballot() > ballot {
-    @ballot_since = now
+    @pacer.restart_clock(now)
   }
 
   spec between = @membership
@@ -240,68 +213,88 @@ pub fn Node.open_ballot(edit self, now: Duration, edit events: List<Event>) {
 
   if not @membership.is_member() { return }
   @membership.open_ballot()
-  @ballot_since = now
+  @pacer.restart_clock(now)
   events.push(:opened(@membership.session() + 1, @membership.election.ballot()))
 }
 
-fn Node.campaign(edit self, reports: Reports, now: Duration, edit events: List<Event>) {
-  claim is_own_step(old @membership, @membership) and @membership.remembers(old @membership)
-  claim @bears_out_new(events, old events)
-  claim @proposed_only_from(reports, old @membership)
-  claim if @new_plan(old @membership) is some(plan) and plan.keeps_roster() {
-    is_supported((old @membership).members(), (old @membership).members(), reports)
-  }
-
-  plan = @best_plan(reports)
-  prove plan.staying != plan.previous or is_supported(plan.previous, plan.previous, reports)
-  if @trouble is none { @removing_ballots = 0 }
-  var trouble = @trouble else Trouble.new(plan.staying, now)
-  trouble.observe(plan.staying, plan.previous, @progress, now)
-  if trouble.is_ripe(plan.previous, plan.standing, @progress, now) {
-    if @membership.election.can_propose() {
-      @propose(plan.admitting(@lobby.ready(plan.staying, now)), now, edit events)
-    } else if not @is_ballot_running(@removing_ballots, now, news_lag(plan.previous, @progress)) {
-      @open_ballot(now, edit events)
-      @removing_ballots += 1
-    }
-  }
-
-  @trouble = trouble
-}
-
-// Campaigns for a plan that removes nobody. With no askers, it only chooses the host again.
-fn Node.amend(edit self, askers: Group, reports: Reports, now: Duration, edit events: List<Event>) {
-  claim is_own_step(old @membership, @membership) and @membership.remembers(old @membership)
-  claim @bears_out_new(events, old events)
-  claim @proposed_only_from(reports, old @membership)
-  claim if @new_plan(old @membership) is some(plan) and plan.keeps_roster() {
-    plan.members == (old @membership).members() and every asker: Player {
-      not askers.has(asker)
-        or plan.members.has(asker)
-        or not reports.connects_with_all(asker, plan.members)
-    }
-  }
-
-  is_backed = @membership.election.can_propose()
-  if is_backed and (askers != nobody or @is_slowness_confirmed(now)) {
-    @propose(@best_plan(reports).admitting(askers), now, edit events)
-  } else if is_backed or not @is_ballot_running(@amending_ballots, now) {
-    @open_ballot(now, edit events)
-    @amending_ballots += 1
-  }
-}
-
-// Lost probes or slow links can make a spike seem to last until a move is due. A ballot that's
-// opened after that takes a round trip to be backed, which brings fresher reports. An earlier one
-// skips that, so it will only do if the links are quick and losing nothing.
-fn Node.is_slowness_confirmed(self, now: Duration) -> Bool {
-  if @ballot_since is some(opened) and @host_watch.is_due(opened) { return true }
+fn Node.observe(edit self, status: Status, reports: Reports, now: Duration) {
   members = @membership.members()
-  @progress.is_quick(members) and not @monitor.has_gaps(members, now)
+  @progress.observe(reports, now)
+  @lobby.observe(@monitor.askers(members), reports, now)
+  @host_watch.observe(@host(), members, reports, now)
+  @plan_watch.observe(@membership.election.stances, status is :playing, now)
+  match status {
+    :deciding => {
+      best = @best_plan(reports).staying
+      var trouble = @trouble.take() else Trouble.new(best, now)
+      trouble.observe(best, members, @progress, now)
+      @trouble = trouble
+    }
+    :no_majority | :unheard => if @trouble is some(trouble) { @trouble = trouble.paused(now) }
+    :playing | :left | :never_asked | :waiting(_) => @trouble = none
+  }
+
+  if @trouble is none { @pacer.forget_removals() }
 }
 
-fn Node.is_ballot_running(self, ballots_opened: Int, now: Duration, lag: Duration = 0s) -> Bool {
-  @ballot_since is some(since) and now - since < ballot_time * (ballots_opened + 1) + lag
+// Returns what it's time to call a vote for, if anything.
+fn Node.goal(self, status: Status, now: Duration) -> Goal? {
+  members = @membership.members()
+  match status {
+    :deciding
+      if @trouble is some(trouble)
+        and trouble.is_ripe(members, @membership.standing(), @progress, now) => :remove
+    :playing if @lobby.is_due(members, now) => :admit
+    :playing if @host_watch.is_due(now) => :change_host
+    else => none
+  }
+}
+
+fn Node.campaign(edit self, goal: Goal, reports: Reports, now: Duration, edit events: List<Event>) {
+  claim is_own_step(old @membership, @membership) and @membership.remembers(old @membership)
+  claim @bears_out_new(events, old events)
+  claim @proposed_only_from(reports, old @membership)
+  claim if @new_plan(old @membership) is some(plan) {
+    plan == (old self).plan_for(goal, reports, now)
+  }
+
+  match @tactic(goal, now) {
+    :propose => @propose(@plan_for(goal, reports, now), now, edit events)
+    :open_ballot => {
+      @open_ballot(now, edit events)
+      @pacer.count_ballot(goal)
+    }
+    :wait => {}
+  }
+}
+
+fn Node.tactic(self, goal: Goal, now: Duration) -> Tactic {
+  if @membership.election.can_propose() {
+    return if @is_ballot_fit_for(goal, now) { :propose } else { :open_ballot }
+  }
+
+  lag = news_lag(@membership.members(), @progress)
+  if @pacer.is_ballot_running(goal, lag, now) { :wait } else { :open_ballot }
+}
+
+// Lost probes or slow links can make a spike seem to last until a change of host is due. A ballot
+// that's opened after that takes a round trip to be backed, which brings fresher reports. An
+// earlier one skips that, so it will only do if the links are quick and losing nothing.
+fn Node.is_ballot_fit_for(self, goal: Goal, now: Duration) -> Bool {
+  members = @membership.members()
+  match goal {
+    :remove | :admit => true
+    :change_host => (@pacer.ballot_since is some(opened) and @host_watch.is_due(opened))
+      or (@progress.is_quick(members) and not @monitor.has_gaps(members, now))
+  }
+}
+
+fn Node.plan_for(self, goal: Goal, reports: Reports, now: Duration) -> Plan {
+  plan = @best_plan(reports)
+  match goal {
+    :remove | :admit => plan.admitting(@lobby.ready(plan.staying, now))
+    :change_host => plan
+  }
 }
 
 fn Node.propose(edit self, plan: Plan, now: Duration, edit events: List<Event>) {
@@ -314,7 +307,7 @@ fn Node.propose(edit self, plan: Plan, now: Duration, edit events: List<Event>) 
   election = @membership.election
   vote = election.stances[election.me].vote else panic("a proposer votes for its own plan")
   events.push(:proposed(@membership.session() + 1, vote, taken_from))
-  @ballot_since = now
+  @pacer.restart_clock(now)
 }
 
 fn Node.count_votes(edit self, edit events: List<Event>) {
@@ -324,10 +317,9 @@ fn Node.count_votes(edit self, edit events: List<Event>) {
 
 fn Node.begin_session(edit self, previous: Group, now: Duration) {
   @trouble = none
-  @amending_ballots = 0
   @host_watch.restart()
   @plan_watch = PlanWatch.new()
-  @ballot_since = none
+  @pacer = Pacer.new()
   for member in @membership.members().players() {
     if not previous.has(member) { @progress.welcome(member, now) }
   }
