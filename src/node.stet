@@ -73,13 +73,17 @@ pub fn Node.host(self) -> Player { @membership.history.last()?.vote.plan.host el
 pub fn Node.is_asking(self) -> Bool { @wants_seat and not @membership.is_member() }
 pub fn Node.is_silent(self) -> Bool { @is_guest and not @wants_seat }
 
-// `now` counts from the console's start. Every link is reported silent at first, but none is down
-// until it has been quiet for the whole limit.
-pub fn Node.status(self, now: Duration) -> Status {
+// Returns what a player is told. `now` counts from the console's start. Every link is reported
+// silent at first, but none is down until it has been quiet for the whole limit, so until then a
+// member is told that it's playing.
+pub fn Node.shown_status(self, now: Duration) -> Status {
   if @membership.is_member() and now < silence_limit { return :playing }
   @status_by(@monitor.reports(now))
 }
 
+// Returns what the console acts on, which makes no exception for the first second. `tick` relies
+// on :playing to mean that every pair connects, and has to time trouble from the first reports, or
+// a link that's broken from the start would be dealt with later.
 fn Node.status_by(self, reports: Reports) -> Status {
   claim if is_supported(@membership.members(), @membership.members(), reports) {
     result is not :deciding

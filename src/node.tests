@@ -23,7 +23,7 @@ fn Room.run(edit self, time: Duration, is_up: fn(Int, Int) -> Bool) {
   }
 }
 
-fn Room.statuses(self) -> List<Status> { @consoles.map(console => console.status(@now)) }
+fn Room.statuses(self) -> List<Status> { @consoles.map(console => console.shown_status(@now)) }
 
 test "nothing happens while every link works, or after a hiccup" {
   var room = Room.new(3)

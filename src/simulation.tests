@@ -44,7 +44,7 @@ test "a majority goes on without a minority that it can't hear, however well tha
     "at 1s cut A,B,C - D,E,F,G,H\nat 1s cut D - E,F\nat 1s cut G - H,E\nat 1s cut F - H\nrun 7s"
   )
   expect outcome.rosters() == [group_of([3, 6])]
-  expect outcome.nodes[0].status(7s) == :no_majority
+  expect outcome.nodes[0].shown_status(7s) == :no_majority
 }
 
 test "a session can shrink twice, to fewer than half of its founders" {

@@ -118,7 +118,7 @@ fn Story.add_if_moved(edit self, time: Duration, player: Player, session: Int, h
 
 fn Story.ending(self, console: Node, scenario: Scenario) -> Text {
   session = console.membership.session()
-  state = match console.status(scenario.length) {
+  state = match console.shown_status(scenario.length) {
     :left => return "left"
     :never_asked => return "never asked to join"
     :waiting(unlinked) if unlinked == nobody => "waiting to join, with no decision yet"
