@@ -1,8 +1,7 @@
 import ./group { Group }
 import ./helpers { first_players, group_of }
 import ./plan { Plan, worst_delay }
-
-const names = ["A", "B", "C", "D", "E", "F", "G", "H"]
+import ./wiring { Players, Span, Wiring, names, random_links }
 
 fn play(lines: Str, seed: Int = 1, players: Int = 8) -> Outcome {
   simulate(scenario.parse("players {names[..players].join(" ")}\n{lines}"), seed)
@@ -107,15 +106,6 @@ test "the same seed gives the same run" {
   expect play(lines, 5, 4).timeline != play(lines, 6, 4).timeline
 }
 
-fn random_links(edit rng: random.Rng, players: Int) -> Text {
-  from = rng.below(players)
-  to = if rng.below(4) == 0 { "*" } else { names[(from + rng.between(1, players - 1)) % players] }
-  way = if rng.chance(0.7) { "-" } else { ">" }
-  if rng.chance(0.5) { "{names[from]} {way} {to}" } else { "{to} {way} {names[from]}" }
-}
-
-type Players = Int where 3 <= it <= 8
-
 test "nobody leaves over delays, jitter, light loss, early ballots or a hiccup" (
   seed: u32,
   players: Players,
@@ -177,81 +167,45 @@ test "one outage of 2s removes nobody, on links of up to 300ms" (seed: u32, play
   expect play(lines, seed, players).rosters() == []
 }
 
-// Whether packets get from one player to another at the end of the scenario, worked out from its
-// steps and not from any console's report.
-fn is_open(script: Scenario, from: Player, to: Player) -> Bool {
-  var open = true
-  for step in script.steps {
-    if step.action is :change(change, links) and change is :cut | :heal {
-      forward = links.from.has(from) and links.to.has(to)
-      if forward or (links.both_ways and links.from.has(to) and links.to.has(from)) {
-        open = change == :heal
-      }
-    }
-  }
-
-  open
+// Plays out the model's script with `lines` added, and returns the players of each new session.
+fn rosters_on(links: Wiring, lines: Str, seed: Int) -> List<List<Int>> {
+  simulate(scenario.parse("{links.script}{lines}"), seed).rosters().map(roster => roster.players())
 }
 
-// Returns those of `members` who can pass messages to and from each other, by any route, if they're
-// more than half.
-fn majority_in_touch(script: Scenario, members: [Player]) -> List<Player>? {
-  var reaches = Set<(Player, Player)>()
-  for a in members {
-    for b in members {
-      if a == b or is_open(script, a, b) { reaches.add((a, b)) }
-    }
-  }
-
-  for via in members {
-    for a in members {
-      for b in members {
-        if reaches.has((a, via)) and reaches.has((via, b)) { reaches.add((a, b)) }
-      }
-    }
-  }
-
-  sides = members.map(a => members.filter(b => reaches.has((a, b)) and reaches.has((b, a))))
-  sides.first_where(side => 2 * side.size > members.size)
-}
-
-// Whether the last session is fully connected, or has no majority left to change it.
-fn has_moved_on(script: Scenario, outcome: Outcome) -> Bool {
-  members = (outcome.rosters().last() else script.founders()).players()
-  members.all(a => members.all(b => a == b or is_open(script, a, b)))
-    or majority_in_touch(script, members) is none
-}
+data Switch { time: Duration, links: Span, is_cut: Bool }
 
 test "after any storm, the last session is fully connected or has lost its majority" (
   seed: u32,
   players: Players,
 ) {
-  var rng = random.new(seed)
-  var lines = "players {names[..players].join(" ")}\nrun 30s\n"
-  lines += "loss * - * {rng.below(70)}%\njitter * - * {rng.below(400)}ms\n"
+  var rng = random.new(seed), links = Wiring.new(players), switches = List<Switch>()
+  var lines = "loss * - * {rng.below(70)}%\njitter * - * {rng.below(400)}ms\n"
   for _ in 0..rng.between(1, 16) {
-    at = "at {rng.below(10_000)}ms"
-    lines += match rng.below(4) {
-      0 => "{at} propose {names[rng.below(players)]}\n"
-      1 => "{at} heal {random_links(edit rng, players)}\n"
-      else => "{at} cut {random_links(edit rng, players)}\n"
+    time = rng.below(10_000) * 1ms
+    match rng.below(4) {
+      0 => lines += "at {time} propose {names[rng.below(players)]}\n"
+      1 => switches.push(Switch { time, links: random_links(edit rng, players), is_cut: false })
+      else => switches.push(Switch { time, links: random_links(edit rng, players), is_cut: true })
     }
   }
 
-  script = scenario.parse("{lines}at 10s loss * - * 0%")
-  expect has_moved_on(script, simulate(script, seed))
+  for next in switches.sorted_by(switch => switch.time) {
+    links.set_cut(next.time, next.links, next.is_cut)
+  }
+
+  rosters = rosters_on(links, "{lines}at 10s loss * - * 0%\nrun 30s", seed)
+  expect links.is_at_rest(rosters.last() else links.everyone())
 }
 
 test "waiting for slow links doesn't keep a broken session going" (seed: u32, players: Players) {
-  var rng = random.new(seed)
-  var lines = "players {names[..players].join(" ")}\nrun 90s\nloss * - * {rng.below(30)}%\n"
+  var rng = random.new(seed), links = Wiring.new(players)
+  var lines = "run 90s\nloss * - * {rng.below(30)}%\n"
   lines += uneven_links(edit rng, players, 2800, has_jitter: true)
   for _ in 0..rng.between(1, 3) {
-    lines += "at {rng.below(10_000)}ms cut {random_links(edit rng, players)}\n"
+    links.set_cut(rng.below(10_000) * 1ms, random_links(edit rng, players), is_cut: true)
   }
 
-  script = scenario.parse(lines)
-  expect has_moved_on(script, simulate(script, seed))
+  expect links.is_at_rest(rosters_on(links, lines, seed).last() else links.everyone())
 }
 
 // As many consoles die as can be spared, so the majority needs every one of the rest.
@@ -288,7 +242,7 @@ test "any run of short outages beside a dead link removes only its newer end" (
   lines += "at {rng.between(2000, 6000)}ms loss {names[older]} - {names[newer]} 100%\n"
   var at = 3000
   for _ in 0..rng.between(6, 12) {
-    links = if rng.chance(0.7) { "* - *" } else { random_links(edit rng, players) }
+    links = if rng.chance(0.7) { "* - *" } else { "{random_links(edit rng, players)}" }
     lines += "at {at}ms cut {links}\n"
     at += rng.between(1200, 2000)
     lines += "at {at}ms heal {links}\n"
@@ -327,29 +281,16 @@ test "one failure leaves exactly the best group that the real links allow" (
   seed: u32,
   players: Players,
 ) {
-  var rng = random.new(seed)
-  var lines = "players {names[..players].join(" ")}\nrun 9s\n"
-  for _ in 0..rng.between(1, 5) { lines += "at 1s cut {random_links(edit rng, players)}\n" }
-  script = scenario.parse(lines)
-  rosters = simulate(script, seed).rosters().map(roster => roster.players())
-
-  // These are the players who can both get a report to the proposer and hear the vote.
-  in_touch = majority_in_touch(script, script.founders().players()) else {
-    expect rosters == []
-    return
+  var rng = random.new(seed), links = Wiring.new(players)
+  for _ in 0..rng.between(1, 5) {
+    links.set_cut(1s, random_links(edit rng, players), is_cut: true)
   }
 
-  var groups: List<List<Player>> = [[]]
-  for player in in_touch {
-    for known in copy groups {
-      if known.all(peer => is_open(script, peer, player) and is_open(script, player, peer)) {
-        groups.push(known + [player])
-      }
-    }
+  rosters = rosters_on(links, "run 9s", seed)
+  match links.proposer(links.everyone()) {
+    some(proposer) => expect rosters == [links.groups(proposer, links.everyone())[0]]
+    none => expect rosters == []
   }
-
-  best = groups.sorted_by(members => (-members.size, members))[0]
-  expect rosters == [best]
 }
 
 // Slows one link or all of one player's, in either direction or both, and not always by as much.

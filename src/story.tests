@@ -1,6 +1,6 @@
 import random
 import time as times
-import ./wiring { Wiring, handover_line, joining_line, staying_line }
+import ./wiring { Players, Wiring, handover_line, joining_line, names, staying_line }
 
 // Each NAME.txt in scenarios/ has its story in NAME.out.
 const samples = embed "../scenarios/"
@@ -232,8 +232,6 @@ fn explanations(story: Str) -> List<List<Text>> {
 
   blocks
 }
-
-type Players = Int where 3 <= it <= 8
 
 test "the printed rosters, hosts and reasons match the real links, through two failures" (
   seed: u32,
@@ -681,7 +679,7 @@ test "each move matches the real delays, and comes 3s to 5s after they change" (
   var rng = random.new(seed), links = Wiring.new(consoles - 2, 2)
   everyone = links.everyone()
   members = everyone[..consoles - 2] + [consoles - 1, consoles - 2]
-  joins = "join {"ABCDEFGH"[consoles - 1..consoles]}\nat 6s join *\n"
+  joins = "join {names[consoles - 1]}\nat 6s join *\n"
   margin = [1ms, 15ms, 55ms, 70ms][rng.below(4)]
   var host = 0, expected = List<(Duration, Text, Text)>()
   for changed in [13s, 19s, 25s] {

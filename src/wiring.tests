@@ -3,7 +3,43 @@
 // standing, with the longest-standing first.
 import random
 
-const names = ["A", "B", "C", "D", "E", "F", "G", "H"]
+pub const names = ["A", "B", "C", "D", "E", "F", "G", "H"]
+
+// How many consoles a drawn scenario has.
+pub type Players = Int where 3 <= it <= 8
+
+// One link or all of one player's, in one direction or both. It prints as a scenario spells it, and
+// an end that's none stands for everyone.
+pub data Span { from: Int?, to: Int?, is_both_ways: Bool }
+
+pub Span is Shown {
+  fn text(self) -> Text {
+    "{end_name(@from)} {if @is_both_ways { "-" } else { ">" }} {end_name(@to)}"
+  }
+}
+
+fn end_name(end: Int?) -> Str {
+  if end is some(player) { names[player] } else { "*" }
+}
+
+fn Span.has(self, sender: Int, receiver: Int) -> Bool {
+  @leads(sender, receiver) or (@is_both_ways and @leads(receiver, sender))
+}
+
+fn Span.leads(self, sender: Int, receiver: Int) -> Bool {
+  (@from is none or @from == sender) and (@to is none or @to == receiver)
+}
+
+pub fn random_links(edit rng: random.Rng, players: Int) -> Span {
+  near = rng.below(players)
+  far: Int? = if rng.below(4) == 0 { none } else { (near + rng.between(1, players - 1)) % players }
+  is_both_ways = rng.chance(0.7)
+  if rng.chance(0.5) {
+    Span { from: near, to: far, is_both_ways }
+  } else {
+    Span { from: far, to: near, is_both_ways }
+  }
+}
 
 // `script` is the scenario that gives the links this state.
 pub type Wiring {
@@ -81,6 +117,18 @@ pub fn Wiring.heal(edit self, time: Duration) {
   @script += "at {time} heal * - *\n"
 }
 
+// Cuts or heals these links. Where one undoes another, call this in order of time.
+pub fn Wiring.set_cut(edit self, time: Duration, links: Span, is_cut: Bool) {
+  for from in 0..@players {
+    for to in 0..@players {
+      if from == to or not links.has(from, to) { continue }
+      if is_cut { @cuts.add((from, to)) } else { @cuts.swap_remove((from, to)) }
+    }
+  }
+
+  @script += "at {time} {if is_cut { "cut" } else { "heal" }} {links}\n"
+}
+
 fn Wiring.cut(edit self, time: Duration, senders: [Int], receivers: [Int]) {
   for from in senders {
     for to in receivers {
@@ -126,6 +174,11 @@ pub fn Wiring.groups(self, proposer: Int, members: [Int]) -> List<List<Int>> {
 pub fn Wiring.joiners(self, staying: [Int], members: [Int]) -> List<Int> {
   ready = @everyone().filter(asker => not members.has(asker) and @connects(asker, staying))
   @groups_within(ready)[0]
+}
+
+// Whether every pair of `members` connects, or they have no majority left to change that.
+pub fn Wiring.is_at_rest(self, members: [Int]) -> Bool {
+  members.all(member => @connects(member, members)) or @proposer(members) is none
 }
 
 fn Wiring.connects(self, player: Int, peers: [Int]) -> Bool {
