@@ -576,15 +576,17 @@ test "an asker that's admitted and removed unawares only finds out when it next 
   expect moves(told("{lines}at 12s heal D - *"), "D") == ["joins."]
 }
 
-// Returns each change of host: its time, its line and the line under it.
-fn handovers(story: Str) -> List<(Duration, Text, Text)> {
-  var found = List<(Duration, Text, Text)>()
+// A change of host as the story tells it. `reason` is the line under the news.
+data Handover { time: Duration, news: Text, reason: Text }
+
+fn handovers(story: Str) -> List<Handover> {
+  var found = List<Handover>()
   lines = story.lines()
   for at, line in lines {
     if not line.contains("takes over as host") { continue }
     (stamp, some(news)) = line.trim().cut(' ') else panic("a move has a time")
-    when = times.parse_duration(stamp) else panic("{stamp} isn't a time")
-    found.push((when, news.trim(), lines[at + 1].trim()))
+    time = times.parse_duration(stamp) else panic("{stamp} isn't a time")
+    found.push(Handover { time, news: news.trim(), reason: lines[at + 1].trim() })
   }
 
   found
@@ -595,9 +597,10 @@ test "a slow host is replaced once, even at exactly the margin" {
     "players Ann Bo Cy Dee\nrehost 100ms\nat 2s delay Ann - Bo {each(200ms, 70ms)}\nrun 10m",
     each(1..3),
   )
-  [(when, news, host)] = handovers(story) else panic("there's one move")
-  expect 5s <= when <= 7s and news == "Cy takes over as host from Ann."
-  expect host == "Host: Cy, whose worst round trip is 40ms. Dee's is the same, but Cy joined first."
+  [move] = handovers(story) else panic("there's one move")
+  expect 5s <= move.time <= 7s and move.news == "Cy takes over as host from Ann."
+  expect move.reason
+    == "Host: Cy, whose worst round trip is 40ms. Dee's is the same, but Cy joined first."
   expect story.ends_with("  Ann, Bo, Cy and Dee: playing in session 2, hosted by Cy.\n")
 }
 
@@ -615,9 +618,9 @@ test "the first host can be replaced, and doesn't take over again by drawing lev
     each(1..6),
   )
   [first, second] = handovers(story) else panic("there are two moves")
-  expect 3s <= first.0 <= 5s and first.1 == "B takes over as host from C."
-  expect first.2 == "Host: B, whose worst round trip is 40ms. A's is 120ms."
-  expect 33s <= second.0 <= 35s and second.1 == "A takes over as host from B."
+  expect 3s <= first.time <= 5s and first.news == "B takes over as host from C."
+  expect first.reason == "Host: B, whose worst round trip is 40ms. A's is 120ms."
+  expect 33s <= second.time <= 35s and second.news == "A takes over as host from B."
 }
 
 test "a tie for the new host goes by standing" {
@@ -625,9 +628,10 @@ test "a tie for the new host goes by standing" {
   seed = each(1..6)
   story = told("{lines}rehost 100ms\nrun 50s", seed)
   expect story.cut_text("30.000s").0 == told("{lines}run 50s", seed).cut_text("30.000s").0
-  [(when, news, host)] = handovers(story) else panic("there's one move")
-  expect 33s <= when <= 35s and news == "D takes over as host from B."
-  expect host == "Host: D, whose worst round trip is 40ms. A's is the same, but D joined first."
+  [move] = handovers(story) else panic("there's one move")
+  expect 33s <= move.time <= 35s and move.news == "D takes over as host from B."
+  expect move.reason
+    == "Host: D, whose worst round trip is 40ms. A's is the same, but D joined first."
 }
 
 test "nothing happens below the margin, over two spikes, or if nobody would do better" {
@@ -681,12 +685,16 @@ test "each move matches the real delays, and comes 3s to 5s after they change" (
   members = everyone[..consoles - 2] + [consoles - 1, consoles - 2]
   joins = "join {names[consoles - 1]}\nat 6s join *\n"
   margin = [1ms, 15ms, 55ms, 70ms][rng.below(4)]
-  var host = 0, expected = List<(Duration, Text, Text)>()
+  var host = 0, expected = List<Handover>()
   for changed in [13s, 19s, 25s] {
     links.set_delays(changed, [5ms, 20ms, 35ms, 90ms], edit rng)
     next = links.next_host(host, members, margin)
     if next != host {
-      expected.push((changed, handover_line(host, next), links.host_line(members)))
+      expected.push(Handover {
+        time: changed + 3s,
+        news: handover_line(host, next),
+        reason: links.host_line(members),
+      })
     }
 
     host = next
@@ -694,9 +702,9 @@ test "each move matches the real delays, and comes 3s to 5s after they change" (
 
   moved = handovers(told("{links.script}{joins}rehost {margin}\nrun 34s", seed))
   expect moved.size == expected.size
-  for at, (changed, news, host_line) in expected {
-    expect changed + 3s <= moved[at].0 <= changed + 5s
-    expect moved[at].1 == news and moved[at].2 == host_line
+  for at, earliest in expected {
+    expect earliest.time <= moved[at].time <= earliest.time + 2s
+    expect moved[at].news == earliest.news and moved[at].reason == earliest.reason
   }
 }
 
@@ -712,7 +720,8 @@ test "steady delays move hosting once at most, on slow and lossy links with riva
   story = told("{links.script}{noise}rehost {margin}\nrun 90s", seed)
   next = links.next_host(0, links.everyone(), margin)
   expected: List<(Text, Text)> = [(handover_line(0, next), links.host_line(links.everyone()))]
-  expect handovers(story).map(move => (move.1, move.2)) == if next == 0 { [] } else { expected }
+  expect handovers(story).map(move => (move.news, move.reason))
+    == if next == 0 { [] } else { expected }
   expect not story.contains("leaves")
 }
 
@@ -722,15 +731,16 @@ test "the 3s start again with each new host" {
     each(1..6),
   )
   [first, second] = handovers(story) else panic("there are two moves")
-  expect first.1 == "C takes over as host from A." and second.1 == "D takes over as host from C."
-  expect second.0 >= first.0 + 3s
+  expect first.news == "C takes over as host from A."
+    and second.news == "D takes over as host from C."
+  expect second.time >= first.time + 3s
 }
 
 // Some of these times fall within the vote, so the new host looks slow from its first moment.
 test "even for a host that turns slow as it takes over" {
   lines = "players A B C D\nrehost 100ms\ndelay * - * 100ms\nat 2s delay A - B 200ms\n"
   moved = handovers(told("{lines}at {each(54..58) * 100}ms delay B - C 200ms\nrun 20s"))
-  expect moved.size == 2 and moved[1].0 >= moved[0].0 + 3s
+  expect moved.size == 2 and moved[1].time >= moved[0].time + 3s
 }
 
 test "a player who hears nobody leaves, though a slow link is late to show it" {
@@ -777,15 +787,15 @@ test "a removal that was dropped isn't carried out when another link breaks" {
 test "nor when the host turns slow" {
   story = told("{dropped_removal}rehost 100ms\nat 60s delay A - C 200ms\nrun 90s")
   expect story.ends_with("  A, B and C: playing in session 2, hosted by B.\n")
-  [(when, news, host)] = handovers(story) else panic("there's one move")
-  expect 63s <= when <= 65s and news == "B takes over as host from A."
-  expect host == "Host: B, whose worst round trip is 40ms. A's is 400ms."
+  [move] = handovers(story) else panic("there's one move")
+  expect 63s <= move.time <= 65s and move.news == "B takes over as host from A."
+  expect move.reason == "Host: B, whose worst round trip is 40ms. A's is 400ms."
 }
 
 test "a change of host that was dropped isn't carried out" {
   lines = "players A B C\nhost B\nrehost 100ms\nat 2s delay A - B 80ms\nat 5.4s delay A - B 20ms\n"
   slowed = told("{lines}at 60s delay B - C 200ms\nrun 70s")
-  expect handovers(slowed).map(move => move.1) == ["A takes over as host from B."]
+  expect handovers(slowed).map(move => move.news) == ["A takes over as host from B."]
   cut_off = told("{lines}at 60s cut C - *\nrun 70s")
   expect handovers(cut_off) == []
   expect cut_off.contains("  A and B: playing in session 2, hosted by A.\n")
