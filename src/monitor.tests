@@ -29,7 +29,7 @@ test "a report is passed on, and a copy doesn't keep it alive" {
   expect not cy.reports(1100ms).has_report_from(0)
 }
 
-test "a probe that has been overtaken changes nothing" {
+test "a probe that has been overtaken changes no report" {
   var ann = Monitor.new(0), bo = Monitor.new(1)
   late = bo.probe(0ms)
   bo.receive(ann.probe(0ms), 10ms)
@@ -39,7 +39,7 @@ test "a probe that has been overtaken changes nothing" {
   expect ann.reports(200ms) == before
 }
 
-test "but it does keep the link up, and the round trip stays right" {
+test "an overtaken probe keeps the link up, and the round trip stays right" {
   var ann = Monitor.new(0), bo = Monitor.new(1)
   late = bo.probe(0ms)
   ann.receive(bo.probe(100ms), 110ms)

@@ -77,7 +77,7 @@ test "a flapping link can't put a decision off for ever" {
 }
 
 // One of these rhythms changes the best group on the very tick at which it would have settled.
-test "nor can one that flaps in step with the timers" {
+test "a link that flaps in step with the timers can't put a decision off for ever" {
   (down, up) = (each(27..=31) * tick_interval, each(10..=12) * tick_interval)
   var room = Room.new(4)
   room.run(3s, (_, _) => true)

@@ -96,7 +96,7 @@ test "a one-way even split removes nobody as it heals" {
   expect outcome.rosters() == []
 }
 
-test "nor does a one-way cut between two players, after an early ballot" {
+test "a one-way cut between two players removes nobody as it heals, after an early ballot" {
   expect play("propose A\nat 1s cut A > B\nat 1m heal A - B\nrun 65s", players: 2).rosters() == []
 }
 

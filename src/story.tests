@@ -737,7 +737,7 @@ test "the 3s start again with each new host" {
 }
 
 // Some of these times fall within the vote, so the new host looks slow from its first moment.
-test "even for a host that turns slow as it takes over" {
+test "a host that turns slow as it takes over gets its own 3s" {
   lines = "players A B C D\nrehost 100ms\ndelay * - * 100ms\nat 2s delay A - B 200ms\n"
   moved = handovers(told("{lines}at {each(54..58) * 100}ms delay B - C 200ms\nrun 20s"))
   expect moved.size == 2 and moved[1].time >= moved[0].time + 3s
@@ -755,7 +755,7 @@ test "a cut to a slow player and a quick one costs neither their seat" {
   expect story.contains("  A, C and D: playing in session 2, hosted by A.\n")
 }
 
-test "on quick links, the same cut waits no longer than it has to" {
+test "on quick links, a removal waits no longer than it has to" {
   expect told("players A B C D\nat 20s cut B > C,D\nrun 30s\n") == """
       0.000s  Session 1: A, B, C and D. Host: A.
      20.000s  * cut B > C,D
@@ -784,7 +784,7 @@ test "a removal that was dropped isn't carried out when another link breaks" {
   expect story.contains("  A and C: playing in session 2, hosted by A.\n")
 }
 
-test "nor when the host turns slow" {
+test "a removal that was dropped isn't carried out when the host turns slow" {
   story = told("{dropped_removal}rehost 100ms\nat 60s delay A - C 200ms\nrun 90s")
   expect story.ends_with("  A, B and C: playing in session 2, hosted by B.\n")
   [move] = handovers(story) else panic("there's one move")
