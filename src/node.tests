@@ -9,13 +9,19 @@ fn Room.new(count: Int) -> Room {
   }
 }
 
-fn Room.run(edit self, time: Duration, is_up: fn(Int, Int) -> Bool) {
+// Returns both directions of each link.
+fn both_ways(links: [(Int, Int)]) -> List<(Int, Int)> { links + links.map(((a, b)) => (b, a)) }
+
+// `cut` has the sender and the receiver of each direction that drops its packets.
+fn Room.run(edit self, time: Duration, cut: [(Int, Int)] = []) {
   end = @now + time
   while @now < end {
     for from in 0..@consoles.size {
       packet = @consoles[from].tick(@now, edit @events)
       for to in 0..@consoles.size {
-        if to != from and is_up(from, to) { @consoles[to].receive(packet, @now, edit @events) }
+        if to != from and not cut.has((from, to)) {
+          @consoles[to].receive(packet, @now, edit @events)
+        }
       }
     }
 
@@ -27,32 +33,32 @@ fn Room.statuses(self) -> List<Status> { @consoles.map(console => console.shown_
 
 test "nothing happens while every link works, or after a hiccup" {
   var room = Room.new(3)
-  room.run(3s, (_, _) => true)
-  room.run(2s, (from, to) => from + to != 3)
+  room.run(3s)
+  room.run(2s, cut: both_ways([(1, 2)]))
   expect room.statuses() == [:deciding, :deciding, :deciding]
-  room.run(5s, (_, _) => true)
+  room.run(5s)
   expect room.events == [] and room.statuses() == [:playing, :playing, :playing]
 }
 
 test "a link that stays broken removes its newer end" {
   var room = Room.new(3)
-  room.run(4s, (from, to) => from + to != 3)
+  room.run(4s, cut: both_ways([(1, 2)]))
   expect room.statuses() == [:playing, :playing, :left]
   expect room.consoles.all(console => console.membership.members() == group_of([0, 1]))
 }
 
 test "an even split removes nobody, even as it heals" {
   var room = Room.new(4)
-  room.run(15s, (from, to) => from / 2 == to / 2)
+  room.run(15s, cut: both_ways([(0, 2), (0, 3), (1, 2), (1, 3)]))
   expect room.statuses().all(status => status == :no_majority)
-  room.run(1s, (from, to) => from + to != 3)
-  room.run(3s, (_, _) => true)
+  room.run(1s, cut: both_ways([(0, 3), (1, 2)]))
+  room.run(3s)
   expect room.events == [] and room.statuses().all(status => status == :playing)
 }
 
 test "a console that hears nobody doesn't disturb the vote" {
   var room = Room.new(3)
-  room.run(5s, (_, to) => to != 0)
+  room.run(5s, cut: [(1, 0), (2, 0)])
   expect room.statuses() == [:no_majority, :playing, :playing]
   expect room.consoles[0].membership.election.ballot() == 0
 }
@@ -60,7 +66,7 @@ test "a console that hears nobody doesn't disturb the vote" {
 test "an early ballot proposes nothing while every link works" {
   var room = Room.new(3)
   room.consoles[2].open_ballot(0s, edit room.events)
-  room.run(5s, (_, _) => true)
+  room.run(5s)
   expect room.events == [:opened(2, 10)]
 }
 
@@ -68,8 +74,8 @@ test "an early ballot proposes nothing while every link works" {
 test "a flapping link can't put a decision off for ever" {
   var room = Room.new(4)
   for _ in 0..5 {
-    room.run(600ms, (from, to) => from * to != 2)
-    room.run(1900ms, (from, to) => from * to != 2 and from * to != 3)
+    room.run(600ms, cut: both_ways([(1, 2)]))
+    room.run(1900ms, cut: both_ways([(1, 2), (1, 3)]))
     expect room.now > 10s or room.events == []
   }
 
@@ -80,10 +86,10 @@ test "a flapping link can't put a decision off for ever" {
 test "a link that flaps in step with the timers can't put a decision off for ever" {
   (down, up) = (each(27..=31) * tick_interval, each(10..=12) * tick_interval)
   var room = Room.new(4)
-  room.run(3s, (_, _) => true)
+  room.run(3s)
   for _ in 0..4 {
-    room.run(down, (from, to) => from * to != 2 and (from, to) != (1, 3))
-    room.run(up, (from, to) => from * to != 2)
+    room.run(down, cut: both_ways([(1, 2)]) + [(1, 3)])
+    room.run(up, cut: both_ways([(1, 2)]))
   }
 
   expect room.consoles[0].membership.session() > 1
@@ -91,7 +97,7 @@ test "a link that flaps in step with the timers can't put a decision off for eve
 
 test "a console that has left can't be made to open a ballot" {
   var room = Room.new(3)
-  room.run(4s, (from, to) => from + to != 3)
+  room.run(4s, cut: both_ways([(1, 2)]))
   room.events.clear()
   room.consoles[2].open_ballot(room.now, edit room.events)
   expect room.events == []
