@@ -1,25 +1,7 @@
-import ./group { Group }
 import ./helpers { first_players, group_of }
 import ./plan { Plan, worst_delay }
+import ./runs/harness { Run, play, play_script, uneven_links }
 import ./wiring { Players, Span, Wiring, names, random_links }
-
-fn play(lines: Str, seed: Int = 1, players: Int = 8) -> Outcome {
-  simulate(scenario.parse("players {names[..players].join(" ")}\n{lines}"), seed)
-}
-
-// Returns the longest history, after checking that every console's agrees with it.
-fn Outcome.plans(self) -> List<Plan> {
-  histories = @nodes.map(console => console.membership.history.map(won => won.vote.plan))
-  longest = histories.max_by(history => history.size) else panic("a scenario has a player")
-  for history in histories { expect history == longest[..history.size] }
-  longest
-}
-
-fn Outcome.rosters(self) -> List<Group> { @plans().map(ratified => ratified.members) }
-
-fn Outcome.events(self) -> List<Event> {
-  @timeline.filter_map(entry => if entry.what is :event(_, event) { event } else { none })
-}
 
 test "two players reach the host but not each other, and the newer one leaves" {
   outcome = play("delay * - * 50ms\ndelay C - * 30ms\nat 1s cut G - H\nrun 6s", each(1..4))
@@ -121,22 +103,6 @@ test "nobody leaves over delays, jitter, light loss, early ballots or a hiccup" 
   expect play("{lines}at 4500ms heal * - *", seed, players).rosters() == []
 }
 
-// Gives each direction of each link its own delay of at most `slowest_ms`, with any jitter
-// included.
-fn uneven_links(edit rng: random.Rng, players: Int, slowest_ms: Int, has_jitter: Bool) -> Text {
-  var lines = ""
-  for from in names[..players] {
-    for to in names[..players] {
-      if from == to { continue }
-      most = [20, slowest_ms, rng.between(0, slowest_ms)][rng.below(3)]
-      jitter = if has_jitter and rng.chance(0.3) { rng.between(0, most) } else { 0 }
-      lines += "delay {from} > {to} {most - jitter}ms\njitter {from} > {to} {jitter}ms\n"
-    }
-  }
-
-  lines
-}
-
 test "nobody leaves over steady delays of up to 2.8s" (seed: u32, players: Players) {
   var rng = random.new(seed)
   lines = uneven_links(edit rng, players, 2800, has_jitter: false)
@@ -169,7 +135,7 @@ test "one outage of 2s removes nobody, on links of up to 300ms" (seed: u32, play
 
 // Plays out the model's script with `lines` added, and returns the players of each new session.
 fn rosters_on(links: Wiring, lines: Str, seed: Int) -> List<List<Int>> {
-  simulate(scenario.parse("{links.script}{lines}"), seed).rosters().map(roster => roster.players())
+  play_script("{links.script}{lines}", seed).rosters().map(roster => roster.players())
 }
 
 data Switch { time: Duration, links: Span, is_cut: Bool }
@@ -493,7 +459,7 @@ test "through any storm, a plan that keeps the roster gains the margin and keeps
 }
 
 // Returns each plan that was put to the vote or taken over, and when.
-fn Outcome.proposals(self) -> List<(Duration, Plan)> {
+fn Run.proposals(self) -> List<(Duration, Plan)> {
   @timeline.filter_map(entry => {
     :event(_, :proposed(_, vote, _)) = entry.what else return none
     (entry.time, vote.plan)
@@ -501,7 +467,7 @@ fn Outcome.proposals(self) -> List<(Duration, Plan)> {
 }
 
 // Returns the plans that were proposed in session 1, and that no majority has voted for.
-fn Outcome.dropped_plans(self) -> List<Plan> {
+fn Run.dropped_plans(self) -> List<Plan> {
   if @plans() != [] { return [] }
   votes = @nodes.map(console => console.membership.election).map(own => own.stances[own.me].vote)
   @proposals()

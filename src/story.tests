@@ -1,5 +1,6 @@
 import random
 import time as times
+import ./runs/harness { explanations, told }
 import ./wiring { Players, Wiring, handover_line, joining_line, names, staying_line }
 
 // Each NAME.txt in scenarios/ has its story in NAME.out.
@@ -8,11 +9,6 @@ const samples = embed "../scenarios/"
 fn sample(name: Str) -> Text {
   (_, bytes) = samples.first_where(((file, _)) => file == name) else panic("there's no {name}")
   bytes.utf8_lossy()
-}
-
-fn told(text: Str, seed: Int = 1) -> Text {
-  script = scenario.parse(text)
-  tell(script, simulation.simulate(script, seed))
 }
 
 test "the sample scenarios" {
@@ -214,23 +210,6 @@ test "a second, different ratification of one session would be shown" {
   expect spliced.contains("Session 2 is ratified AGAIN, differently")
   expect explanations(spliced).map(lines => lines[0]).first_items(2)
     == ["Staying: Ann and Bo.", "Staying: Ann and Cy."]
-}
-
-// Returns the lines that explain each ratified session: those that are indented below its voters.
-fn explanations(story: Str) -> List<List<Text>> {
-  var blocks = List<List<Text>>(), is_inside = false
-  for line in story.lines() {
-    if line.trim().starts_with("Voted: ") {
-      blocks.push([])
-      is_inside = true
-    } else if is_inside and line.starts_with(" ".repeat(12)) {
-      blocks[blocks.size - 1].push(line.trim())
-    } else {
-      is_inside = false
-    }
-  }
-
-  blocks
 }
 
 test "the printed rosters, hosts and reasons match the real links, through two failures" (
