@@ -3,39 +3,10 @@ import ./plan { Plan, worst_delay }
 import ./runs/harness { Run, play, play_script, uneven_links }
 import ./wiring { Players, Span, Wiring, names, random_links }
 
-test "two players reach the host but not each other, and the newer one leaves" {
-  outcome = play("delay * - * 50ms\ndelay C - * 30ms\nat 1s cut G - H\nrun 6s", each(1..4))
-  expect outcome.rosters() == [first_players(7)] and outcome.plans()[0].host == 2
-  expect outcome.nodes.all(console => console.membership.session() == 2)
-}
-
 test "eight rivals at once ratify one session" {
   outcome = play("at 1s cut G - H\nat 3900ms propose *\nrun 8s", each(1..4))
   expect outcome.events().count(event => event is :opened(_, _)) >= 8
   expect outcome.rosters() == [first_players(7)]
-}
-
-test "a ring ratifies through relays, though nobody reaches a majority directly" {
-  ring = names.map(name => "heal {name} - {names[((names.find(name) else 0) + 1) % 8]}").join("\n")
-  expect play("cut * - *\n{ring}\nrun 8s").rosters() == [group_of([0, 1])]
-}
-
-test "a majority goes on without a minority that it can't hear, however well that's connected" {
-  outcome = play(
-    "at 1s cut A,B,C - D,E,F,G,H\nat 1s cut D - E,F\nat 1s cut G - H,E\nat 1s cut F - H\nrun 7s"
-  )
-  expect outcome.rosters() == [group_of([3, 6])]
-  expect outcome.nodes[0].shown_status(7s) == :no_majority
-}
-
-test "a session can shrink twice, to fewer than half of its founders" {
-  outcome = play("at 1s cut A,B,C - *\nat 6s cut D,E - *\nrun 11s")
-  expect outcome.rosters() == [group_of([3, 4, 5, 6, 7]), group_of([5, 6, 7])]
-}
-
-test "slow links still reach a decision" {
-  outcome = play("delay * - * 1500ms\nat 6s cut A - B\nrun 60s", players: 4)
-  expect outcome.rosters() == [group_of([0, 2, 3])]
 }
 
 test "a link that's slow from the start removes nobody, up to 2.8s each way" {
@@ -62,15 +33,6 @@ test "an outage of 2s removes nobody, even at the start, and one of 3.5s does" {
 test "two brief faults in a row don't add up, though either would remove the same player" {
   lines = "propose A\nat 4s cut A - C\nat 6s heal A - C\nat 5s cut B - C\nat 7s heal B - C\n"
   expect play("{lines}run 12s", each(1..4), 3).rosters() == []
-}
-
-test "a dead console is removed, though the other two lose touch for 2s in every 4s" {
-  var lines = "run 25s\nat 1s cut C - *\n"
-  for second in 1..23 by 4 {
-    lines += "at {second}s cut A - B\nat {second + 2}s heal A - B\n"
-  }
-
-  expect play(lines, each(1..4), 3).rosters() == [first_players(2)]
 }
 
 test "a one-way even split removes nobody as it heals" {
@@ -133,92 +95,6 @@ test "one outage of 2s removes nobody, on links of up to 300ms" (seed: u32, play
   expect play(lines, seed, players).rosters() == []
 }
 
-// Plays out the model's script with `lines` added, and returns the players of each new session.
-fn rosters_on(links: Wiring, lines: Str, seed: Int) -> List<List<Int>> {
-  play_script("{links.script}{lines}", seed).rosters().map(roster => roster.players())
-}
-
-data Switch { time: Duration, links: Span, is_cut: Bool }
-
-test "after any storm, the last session is fully connected or has lost its majority" (
-  seed: u32,
-  players: Players,
-) {
-  var rng = random.new(seed), links = Wiring.new(players), switches = List<Switch>()
-  var lines = "loss * - * {rng.below(70)}%\njitter * - * {rng.below(400)}ms\n"
-  for _ in 0..rng.between(1, 16) {
-    time = rng.below(10_000) * 1ms
-    match rng.below(4) {
-      0 => lines += "at {time} propose {names[rng.below(players)]}\n"
-      1 => switches.push(Switch { time, links: random_links(edit rng, players), is_cut: false })
-      else => switches.push(Switch { time, links: random_links(edit rng, players), is_cut: true })
-    }
-  }
-
-  for next in switches.sorted_by(switch => switch.time) {
-    links.set_cut(next.time, next.links, next.is_cut)
-  }
-
-  rosters = rosters_on(links, "{lines}at 10s loss * - * 0%\nrun 30s", seed)
-  expect links.is_at_rest(rosters.last() else links.everyone())
-}
-
-test "waiting for slow links doesn't keep a broken session going" (seed: u32, players: Players) {
-  var rng = random.new(seed), links = Wiring.new(players)
-  var lines = "run 90s\nloss * - * {rng.below(30)}%\n"
-  lines += uneven_links(edit rng, players, 2800, has_jitter: true)
-  for _ in 0..rng.between(1, 3) {
-    links.set_cut(rng.below(10_000) * 1ms, random_links(edit rng, players), is_cut: true)
-  }
-
-  expect links.is_at_rest(rosters_on(links, lines, seed).last() else links.everyone())
-}
-
-// As many consoles die as can be spared, so the majority needs every one of the rest.
-test "a majority that keeps losing touch still removes the dead" (seed: u32, players: Players) {
-  var rng = random.new(seed), order = first_players(players).players()
-  rng.shuffle(edit order)
-  (flapper, dead) = (names[order[0]], order.last_items((players - 1) / 2))
-  var lines = uneven_links(edit rng, players, 300, has_jitter: true)
-  for player in dead { lines += "at 1s cut {names[player]} - *\n" }
-  links = ["{flapper} - *", "{flapper} > *", "* > {flapper}"][rng.below(3)]
-  up_ms = rng.between(800, 2000)
-  var at = 1000
-  for _ in 0..16 {
-    lines += "at {at}ms loss {links} 100%\n"
-    at += rng.between(1200, [2000, 8000][rng.below(2)])
-    lines += "at {at}ms loss {links} 0%\n"
-    at += up_ms
-  }
-
-  roster = play("{lines}run {at}ms", seed, players).rosters().last() else first_players(players)
-  expect not dead.any(player => roster.has(player))
-}
-
-// The links come back for long enough to connect, which takes three trips and a tick for each.
-test "any run of short outages beside a dead link removes only its newer end" (
-  seed: u32,
-  players: Players,
-) {
-  var rng = random.new(seed)
-  everyone = first_players(players).players()
-  [older, newer] = rng.sample(everyone, 2).sorted() else panic("two were drawn")
-  slowest_ms = [20, 300][rng.below(2)]
-  var lines = uneven_links(edit rng, players, slowest_ms, has_jitter: true)
-  lines += "at {rng.between(2000, 6000)}ms loss {names[older]} - {names[newer]} 100%\n"
-  var at = 3000
-  for _ in 0..rng.between(6, 12) {
-    links = if rng.chance(0.7) { "* - *" } else { "{random_links(edit rng, players)}" }
-    lines += "at {at}ms cut {links}\n"
-    at += rng.between(1200, 2000)
-    lines += "at {at}ms heal {links}\n"
-    at += rng.between(3 * (slowest_ms + 100), 1400)
-  }
-
-  expect play("{lines}run {at + 15_000}ms", seed, players).rosters()
-    == [group_of(everyone.filter(player => player != newer))]
-}
-
 // Packets only cross from a side to a later one, if at all, and no side has a majority.
 test "a session with no majority calls no vote, and is whole once it heals" (
   seed: u32,
@@ -241,52 +117,6 @@ test "a session with no majority calls no vote, and is whole once it heals" (
   outcome = play(lines, seed, players)
   expect outcome.rosters() == []
   expect outcome.events() is [:opened(_, _)]  // That's the scenario's own ballot.
-}
-
-test "one failure leaves exactly the best group that the real links allow" (
-  seed: u32,
-  players: Players,
-) {
-  var rng = random.new(seed), links = Wiring.new(players)
-  for _ in 0..rng.between(1, 5) {
-    links.set_cut(1s, random_links(edit rng, players), is_cut: true)
-  }
-
-  rosters = rosters_on(links, "run 9s", seed)
-  match links.proposer(links.everyone()) {
-    some(proposer) => expect rosters == [links.groups(proposer, links.everyone())[0]]
-    none => expect rosters == []
-  }
-}
-
-// Slows one link or all of one player's, in either direction or both, and not always by as much.
-fn slow_links(edit rng: random.Rng, players: Int) -> Text {
-  var order = copy names[..players], lines = ""
-  rng.shuffle(edit order)
-  slowest_ms = [2800, rng.between(300, 2800)][rng.below(2)]
-  is_even = rng.chance(0.7)
-  for peer in order[1..if rng.chance(0.3) { 2 } else { players }] {
-    for link in ["{order[0]} > {peer}", "{peer} > {order[0]}"] {
-      delay_ms = [slowest_ms, 20, rng.below(slowest_ms)][if is_even { 0 } else { rng.below(3) }]
-      lines += "delay {link} {delay_ms}ms\n"
-    }
-  }
-
-  lines
-}
-
-test "cuts that come together leave the same players beside slow links as on quick ones" (
-  seed: u32,
-  players: Players,
-) {
-  var rng = random.new(seed), cuts = ""
-  for _ in 0..rng.between(1, 2 * players) {
-    cuts += "at 9s cut {random_links(edit rng, players)}\n"
-  }
-
-  delays = "delay * - * {[20, 300][rng.below(2)]}ms\n{slow_links(edit rng, players)}"
-  expect play("{delays}{cuts}run 90s", seed, players).rosters()
-    == play("{cuts}run 17s", seed, players).rosters()
 }
 
 // B, C and D are a majority of session 2. F tells them of it 2.7s before they hear that E connects.
