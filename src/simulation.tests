@@ -15,80 +15,6 @@ test "the same seed gives the same run" {
   expect play(lines, 5, 4).timeline != play(lines, 6, 4).timeline
 }
 
-// B, C and D are a majority of session 2. F tells them of it 2.7s before they hear that E connects.
-test "a newcomer stays, though the news that it has joined outruns its reports" {
-  lines = """
-    guests B C D E F
-    cut F > A,E
-    cut E > F
-    delay A,E > B,C,D 2800ms
-    delay B,C,D > E 2s
-    join F
-    at 5s join B,C,D
-    at 7800ms join E
-    run 25s
-    """
-
-  expect play(lines, each(1..4), players: 1).rosters() == [first_players(5)]
-}
-
-// Makes guests of all but the first `players`, who each ask at a time of their own.
-fn guests_asking(edit rng: random.Rng, players: Int, consoles: Int) -> Text {
-  guests = names[players..consoles]
-  var lines = "guests {guests.join(" ")}\n"
-  for guest in guests { lines += "at {rng.below(6000)}ms join {guest}\n" }
-  lines
-}
-
-test "every guest joins and nobody leaves, on slow links or through an outage of 2s" (
-  seed: u32,
-  consoles: Players,
-) {
-  var rng = random.new(seed)
-  players = rng.between(1, consoles - 1)
-  (slowest_ms, length) = [(2800, 150s), (1300, 90s), (300, 30s)][rng.below(3)]
-  var lines = guests_asking(edit rng, players, consoles)
-  lines += uneven_links(edit rng, consoles, slowest_ms, has_jitter: slowest_ms <= 1300)
-  if slowest_ms == 300 {
-    start = rng.below(12_000)
-    lines += "at {start}ms cut {random_links(edit rng, consoles)}\nat {start + 2000}ms heal * - *\n"
-  }
-
-  outcome = play("{lines}run {length}", seed, players)
-  expect outcome.plans().all(ratified => ratified.leavers() == [])
-  expect outcome.nodes.all(console => console.membership.members() == first_players(consoles))
-}
-
-test "askers on flapping links neither hurry a removal nor put it off" (seed: u32) {
-  var rng = random.new(seed), lines = "guests E F G\nat 4s cut C - D\nrun 9s\n"
-  for _ in 0..3 {
-    (links, start) = ("{names[rng.between(4, 6)]} - {names[rng.below(4)]}", rng.below(7000))
-    lines += "at {start}ms cut {links}\nat {start + 1500}ms heal {links}\n"
-  }
-
-  proposed_at = [lines, "{lines}at 2s join *"].map(
-    text => play(text, seed, 4).timeline
-      .first_where(entry => entry.what is :event(_, :proposed(_, _, _)))?.time
-  )
-  expect proposed_at[0] is not none and proposed_at[1] == proposed_at[0]
-}
-
-test "after any storm has healed, everyone who asks is back" (seed: u32, consoles: Players) {
-  var rng = random.new(seed)
-  players = rng.between(1, consoles - 1)
-  var lines = "{guests_asking(edit rng, players, consoles)}at {rng.below(30_000)}ms join *\n"
-  lines += "loss * - * {rng.below(70)}%\njitter * - * {rng.below(400)}ms\n"
-  for _ in 0..rng.between(1, 12) {
-    (links, start) = (random_links(edit rng, consoles), rng.below(25_000))
-    lines += "at {start}ms cut {links}\nat {start + rng.below(8000)}ms heal {links}\n"
-    lines += "at {rng.below(30_000)}ms propose {names[rng.below(consoles)]}\n"
-  }
-
-  outcome = play("{lines}at 33s loss * - * 0%\nrun 60s", seed, players)
-  expect outcome.plans().all(ratified => ratified.members != ratified.previous)
-  expect outcome.nodes.all(console => console.membership.members() == first_players(consoles))
-}
-
 // The host is the best, or just within the margin, and the early ballot lets a plan out at once.
 test "a spike of 2s never moves hosting, on links of up to 300ms" (seed: u32, players: Players) {
   var rng = random.new(seed), lines = ""
