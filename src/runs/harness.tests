@@ -1,6 +1,7 @@
 // What the tests of whole runs share. `play` shows what the consoles did, and `told` shows what the
 // command prints.
 import random
+import time as times
 import ../group { Group }
 import ../node { Event, Node }
 import ../plan { Plan }
@@ -55,6 +56,22 @@ pub fn explanations(story: Str) -> List<List<Text>> {
   }
 
   blocks
+}
+
+// A change of host as the story tells it. `reason` is the line under the news.
+pub data Handover { time: Duration, news: Text, reason: Text }
+
+pub fn handovers(story: Str) -> List<Handover> {
+  var found = List<Handover>()
+  lines = story.lines()
+  for at, line in lines {
+    if not line.contains("takes over as host") { continue }
+    (stamp, some(news)) = line.trim().cut(' ') else panic("a move has a time")
+    time = times.parse_duration(stamp) else panic("{stamp} isn't a time")
+    found.push(Handover { time, news: news.trim(), reason: lines[at + 1].trim() })
+  }
+
+  found
 }
 
 // Gives each direction of each link its own delay of at most `slowest_ms`, with any jitter
