@@ -7,13 +7,13 @@ import ./choice { can_stay, is_supported }
 import ./election { Ballot, Ratification, Vote }
 import ./group { Group, Player, nobody }
 import ./hosting { HostWatch, Margin, is_slow }
+import ./link_watch { LinkWatch }
 import ./links { Reports }
 import ./lobby { Lobby }
 import ./membership { Gossip, Membership }
 import ./monitor { Monitor, Probe, probe_interval, silence_limit }
 import ./pacing { Goal, Pacer }
 import ./plan { Plan }
-import ./progress { Progress }
 import ./staleness { PlanWatch }
 import ./steps { is_hearing, is_own_step }
 import ./trouble { Trouble, news_lag }
@@ -48,7 +48,7 @@ pub type Node {
   is_guest: Bool,
   wants_seat: Bool = false,
   monitor: Monitor,
-  progress: Progress = Progress.new(),
+  link_watch: LinkWatch = LinkWatch.new(),
   lobby: Lobby = Lobby.new(),
   host_watch: HostWatch,
   plan_watch: PlanWatch = PlanWatch.new(),
@@ -223,15 +223,15 @@ pub fn Node.open_ballot(edit self, now: Duration, edit events: List<Event>) {
 
 fn Node.observe(edit self, status: Status, reports: Reports, now: Duration) {
   members = @membership.members()
-  @progress.observe(reports, now)
-  @lobby.observe(@monitor.askers(members), reports, now)
+  @link_watch.observe(reports, now)
+  @lobby.observe(@monitor.askers(members), now)
   @host_watch.observe(@host(), members, reports, now)
   @plan_watch.observe(@membership.election.stances, status is :playing, now)
   match status {
     :deciding => {
       best = @best_plan(reports).staying
       var trouble = @trouble.take() else Trouble.new(best, now)
-      trouble.observe(best, members, @progress, now)
+      trouble.observe(best, members, @link_watch, now)
       @trouble = trouble
     }
     :no_majority | :unheard => if @trouble is some(trouble) { @trouble = trouble.paused(now) }
@@ -247,8 +247,8 @@ fn Node.goal(self, status: Status, now: Duration) -> Goal? {
   match status {
     :deciding
       if @trouble is some(trouble)
-        and trouble.is_ripe(members, @membership.standing(), @progress, now) => :remove
-    :playing if @lobby.is_due(members, now) => :admit
+        and trouble.is_ripe(members, @membership.standing(), @link_watch, now) => :remove
+    :playing if @lobby.is_due(members, @link_watch, now) => :admit
     :playing if @host_watch.is_due(now) => :change_host
     else => none
   }
@@ -277,7 +277,7 @@ fn Node.tactic(self, goal: Goal, now: Duration) -> Tactic {
     return if @is_ballot_fit_for(goal, now) { :propose } else { :open_ballot }
   }
 
-  lag = news_lag(@membership.members(), @progress)
+  lag = news_lag(@membership.members(), @link_watch)
   if @pacer.is_ballot_running(goal, lag, now) { :wait } else { :open_ballot }
 }
 
@@ -289,14 +289,14 @@ fn Node.is_ballot_fit_for(self, goal: Goal, now: Duration) -> Bool {
   match goal {
     :remove | :admit => true
     :change_host => (@pacer.ballot_since is some(opened) and @host_watch.is_due(opened))
-      or (@progress.is_quick(members) and not @monitor.has_gaps(members, now))
+      or (@link_watch.is_quick(members) and not @monitor.has_gaps(members, now))
   }
 }
 
 fn Node.plan_for(self, goal: Goal, reports: Reports, now: Duration) -> Plan {
   plan = @best_plan(reports)
   match goal {
-    :remove | :admit => plan.admitting(@lobby.ready(plan.staying, now))
+    :remove | :admit => plan.admitting(@lobby.ready(plan.staying, @link_watch, now))
     :change_host => plan
   }
 }
@@ -325,7 +325,7 @@ fn Node.begin_session(edit self, previous: Group, now: Duration) {
   @plan_watch = PlanWatch.new()
   @pacer = Pacer.new()
   for member in @membership.members().players() {
-    if not previous.has(member) { @progress.welcome(member, now) }
+    if not previous.has(member) { @link_watch.welcome(member, now) }
   }
 }
 

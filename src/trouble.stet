@@ -4,8 +4,8 @@
 //   best group to be as good as any that was seen lately.
 // Both take longer beside a slow link, over which the news of a failure comes late.
 import ./group { Group, Player, Standing }
+import ./link_watch { LinkWatch }
 import ./monitor { silence_limit }
-import ./progress { Progress }
 
 // A change has to last this long before it's acted on. That rides out hiccups, and gives every
 // report about one failure time to arrive, on quick links.
@@ -39,7 +39,7 @@ pub fn Trouble.new(best: Group, now: Duration) -> Trouble {
 }
 
 // `best` is the best group that could stay, out of `members`.
-pub fn Trouble.observe(edit self, best: Group, members: Group, progress: Progress, now: Duration) {
+pub fn Trouble.observe(edit self, best: Group, members: Group, links: LinkWatch, now: Duration) {
   // After a pause it has to settle again, or the first reports from a healing split would be acted
   // on at once. The churn goes on from where it was, so that a flapping majority still decides.
   if @paused_since.take() is some(since) {
@@ -55,7 +55,7 @@ pub fn Trouble.observe(edit self, best: Group, members: Group, progress: Progres
 
   @recent[best] = now
   @recent.retain((_, seen) => now - seen < max_churn)
-  @is_settled = now - @best_since >= settling_time and not is_in_doubt(members, progress, now)
+  @is_settled = now - @best_since >= settling_time and not is_in_doubt(members, links, now)
   if @is_settled { @churn_since = now }
 }
 
@@ -68,14 +68,14 @@ pub fn Trouble.is_ripe(
   self,
   members: Group,
   standing: Standing,
-  progress: Progress,
+  links: LinkWatch,
   now: Duration,
 ) -> Bool {
   if @is_settled { return true }
 
   // The wait for news over slow links doesn't count as churn.
-  is_overdue = now - @churn_since >= max_churn + news_lag(members, progress)
-  is_overdue and not @has_seen_better(standing, has_dead_link(members, progress, now))
+  is_overdue = now - @churn_since >= max_churn + news_lag(members, links)
+  is_overdue and not @has_seen_better(standing, has_dead_link(members, links, now))
 }
 
 // Links come back one by one after an outage, so a poor group can be the best for a moment. Winning
@@ -92,35 +92,35 @@ fn Trouble.has_seen_better(self, standing: Standing, is_beside_dead_link: Bool) 
 // Returns how much longer than on quick links the news of one failure can take to come in. That's
 // three slow trips: the last packets cross a link that's been cut, and then the report of its
 // silence is relayed to a slow player and on from it.
-pub fn news_lag(members: Group, progress: Progress) -> Duration {
-  if progress.is_quick(members) { return 0s }
+pub fn news_lag(members: Group, links: LinkWatch) -> Duration {
+  if links.is_quick(members) { return 0s }
 
   // One direction may take the whole round trip, but a working link takes no more than a step.
-  min(progress.slowest_round_trip(members), step_time) * 3
+  min(links.slowest_round_trip(members), step_time) * 3
 }
 
 // Whether two of `members` don't connect, but have only just come apart or come a step closer.
-fn is_in_doubt(members: Group, progress: Progress, now: Duration) -> Bool {
+fn is_in_doubt(members: Group, links: LinkWatch, now: Duration) -> Bool {
   players = members.players()
-  lag = news_lag(members, progress)
-  players.any(player => players.any(peer => may_yet_connect(player, peer, progress, lag, now)))
+  lag = news_lag(members, links)
+  players.any(player => players.any(peer => may_yet_connect(player, peer, links, lag, now)))
 }
 
 fn may_yet_connect(
   player: Player,
   peer: Player,
-  progress: Progress,
+  links: LinkWatch,
   lag: Duration,
   now: Duration,
 ) -> Bool {
-  since = progress.apart_since(player, peer) else return false
+  since = links.apart_since(player, peer) else return false
   now - since < settling_time + lag
-    or (progress.last_step(player, peer) is some(time) and now - time < step_time)
+    or (links.last_step(player, peer) is some(time) and now - time < step_time)
 }
 
-fn has_dead_link(members: Group, progress: Progress, now: Duration) -> Bool {
+fn has_dead_link(members: Group, links: LinkWatch, now: Duration) -> Bool {
   players = members.players()
   players.any(
-    a => players.any(b => progress.apart_since(a, b) is some(since) and now - since >= dead_time)
+    a => players.any(b => links.apart_since(a, b) is some(since) and now - since >= dead_time)
   )
 }

@@ -10,13 +10,13 @@ fn reporting(link: Link) -> Reports {
 
 // Observes a set of reports every 10s, and returns how long the last one leaves a link in doubt.
 fn doubt_after(history: [Reports], members: Group = first_players(3)) -> Duration {
-  var progress = Progress.new(), now = 0s, waited = 0s
+  var watch = LinkWatch.new(), now = 0s, waited = 0s
   for reports in history {
     now += 10s
-    progress.observe(reports, now)
+    watch.observe(reports, now)
   }
 
-  while is_in_doubt(members, progress, now + waited) { waited += 1ms }
+  while is_in_doubt(members, watch, now + waited) { waited += 1ms }
   waited
 }
 
@@ -49,12 +49,12 @@ test "nobody waits for a pair that has connected, or for a player who has left" 
 
 test "joining is a step forward for a link that still looks broken, but not for one that works" {
   (before, doubt) = each((reporting(:one_way), 3s), (reports_without([]), 2s))
-  var progress = Progress.new()
-  progress.observe(before, 0s)
-  progress.welcome(0, 10s)
-  progress.observe(reporting(:one_way), 10s)
-  expect is_in_doubt(first_players(3), progress, 10s + doubt - 1ms)
-  expect not is_in_doubt(first_players(3), progress, 10s + doubt)
+  var watch = LinkWatch.new()
+  watch.observe(before, 0s)
+  watch.welcome(0, 10s)
+  watch.observe(reporting(:one_way), 10s)
+  expect is_in_doubt(first_players(3), watch, 10s + doubt - 1ms)
+  expect not is_in_doubt(first_players(3), watch, 10s + doubt)
 }
 
 test "a slow link adds three trips of up to 3s, even once it's cut, but not if it's an outsider's" {
@@ -71,12 +71,12 @@ test "a larger group is waited for, and so is a tie's winner beside a dead link,
     (group_of([1, 2]), true, true),
     (group_of([1, 2]), false, false),
   )
-  (members, progress) = (first_players(3), Progress.new())
+  (members, watch) = (first_players(3), LinkWatch.new())
   var trouble = Trouble.new(group_of([0, 1]), 0s)
-  trouble.observe(group_of([0, 1]), members, progress, 0s)
+  trouble.observe(group_of([0, 1]), members, watch, 0s)
   trouble = trouble.paused(1s) else panic("the pause has only begun")
   for now in [6s, 14_999ms, 15s] {
-    trouble.observe(best, members, progress, now)
+    trouble.observe(best, members, watch, now)
     expect trouble.has_seen_better(Standing {}, is_beside_dead_link) == (is_worse and now < 15s)
   }
 }
