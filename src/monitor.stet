@@ -103,9 +103,13 @@ pub fn Monitor.askers(self, members: Group) -> Group {
   )
 }
 
-// Whether any of `members` has lately missed a probe, so that a round trip may be out of date.
+// Whether any of `members` has lately missed a probe, so that a round trip may be out of date. A
+// member with no live report counts too, since nothing of theirs has arrived for a whole second.
 pub fn Monitor.has_gaps(self, members: Group, now: Duration) -> Bool {
-  members.players().any(member => @live_report(member, now)?.has_gaps != false)
+  members.players().any(member => match @live_report(member, now) {
+    some(dated) => dated.has_gaps
+    none => true
+  })
 }
 
 fn Monitor.live_contact(self, peer: Player, now: Duration) -> Contact? {

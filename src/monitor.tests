@@ -69,3 +69,11 @@ test "a missing probe is a gap until a second after the next, and the report tel
     expect ann.has_gaps(pair, now + 50ms) == (5 <= tick < 16)
   }
 }
+
+test "a member who hasn't reported, or whose report has expired, counts as a gap" {
+  var ann = Monitor.new(0)
+  pair = Group.matching(player => player < 2)
+  expect ann.has_gaps(pair, 0s)
+  ann.receive(Monitor.new(1).probe(0s), 0s)
+  expect not ann.has_gaps(pair, 0s) and ann.has_gaps(pair, 1s)
+}
