@@ -6,7 +6,7 @@ import ./links { Link, Report, Reports }
 // A link that has been quiet for this long is down, and a report that hasn't been renewed expires.
 pub const silence_limit = 1s
 
-// Each console sends a probe this often.
+// Each console ticks this often, and sends a probe each time.
 pub const probe_interval = 100ms
 
 pub data DatedReport {

@@ -1,8 +1,8 @@
 // The rules that each console follows. At each tick it shows its reports to its timers, asks them
 // whether there's a goal to vote on, and campaigns for it. What's safe to vote for is left to
-// Membership. The caller supplies the clock and the network: it calls `tick` every `tick_interval`,
-// sends the result to every peer unless the console `is_silent`, and passes whatever arrives to
-// `receive`.
+// Membership. The caller supplies the clock and the network: it calls `tick` once every
+// `probe_interval`, sends the result to every peer unless the console `is_silent`, and passes
+// whatever arrives to `receive`.
 import ./choice { can_stay, is_supported }
 import ./election { Ballot, Ratification, Vote }
 import ./group { Group, Player, nobody }
@@ -11,14 +11,12 @@ import ./link_watch { LinkWatch }
 import ./links { Reports }
 import ./lobby { Lobby }
 import ./membership { Gossip, Membership }
-import ./monitor { Monitor, Probe, probe_interval, silence_limit }
+import ./monitor { Monitor, Probe, silence_limit }
 import ./pacing { Goal, Pacer }
 import ./plan { Plan }
 import ./staleness { PlanWatch }
 import ./steps { is_hearing, is_own_step }
 import ./trouble { Trouble, news_lag }
-
-pub const tick_interval = probe_interval
 
 pub data Packet { gossip: Gossip, probe: Probe }
 

@@ -1,4 +1,5 @@
 import ./helpers { first_players, group_of }
+import ./monitor { probe_interval }
 
 // Consoles on a network with no delay, which all tick together.
 type Room { consoles: List<Node>, now: Duration = 0s, events: List<Event> = [] }
@@ -25,7 +26,7 @@ fn Room.run(edit self, time: Duration, cut: [(Int, Int)] = []) {
       }
     }
 
-    @now += tick_interval
+    @now += probe_interval
   }
 }
 
@@ -84,7 +85,7 @@ test "a flapping link can't put a decision off for ever" {
 
 // One of these rhythms changes the best group on the very tick at which it would have settled.
 test "a link that flaps in step with the timers can't put a decision off for ever" {
-  (down, up) = (each(27..=31) * tick_interval, each(10..=12) * tick_interval)
+  (down, up) = (each(27..=31) * probe_interval, each(10..=12) * probe_interval)
   var room = Room.new(4)
   room.run(3s)
   for _ in 0..4 {

@@ -3,8 +3,9 @@ import random
 import ./agreement { Chronicle, have_same_plans, is_ratified }
 import ./group { Group, Player }
 import ./membership { Membership }
+import ./monitor { probe_interval }
 import ./network { Network }
-import ./node { Event, Node, Packet, tick_interval }
+import ./node { Event, Node, Packet }
 import ./scenario { Scenario, Step }
 
 pub type Happening = step(Text) | event(Player, Event)
@@ -51,7 +52,7 @@ pub fn simulate(scenario: Scenario, seed: Int) -> Outcome {
   )
   var simulation = Simulation {
     nodes,
-    next_ticks: nodes.map(_ => rng.below(tick_interval.ms()) * 1ms),
+    next_ticks: nodes.map(_ => rng.below(probe_interval.ms()) * 1ms),
     network: Network.new(seed),
     chronicle: proof_only(Chronicle.start(founders, nodes.map(console => console.membership))),
   }
@@ -110,7 +111,7 @@ fn Simulation.tick(edit self, player: Player, now: Duration) {
   // The packet is the state that has just been chronicled, so it's safe to deliver at any time.
   prove @chronicle.has_said(packet.gossip)
   @record(now, player, events)
-  @next_ticks[player] = now + tick_interval
+  @next_ticks[player] = now + probe_interval
   if @nodes[player].is_silent() { return }
   for peer in 0..@nodes.size {
     if peer != player { @network.send(player, peer, packet, now) }
