@@ -16,7 +16,7 @@ part proofs/agreement
 pub type Action =
   | hear(state: Size)  // An index among the states so far, which wraps around.
   | open_ballot
-  | propose(Reports, askers: Group, may_drop: Bool)
+  | propose(Reports, askers: Group, is_stale: Bool)
   | count_votes
 
 // Returns every state that any console was ever in.
@@ -77,13 +77,13 @@ fn after(console: Membership, action: Action, states: [Membership]) -> Membershi
   match action {
     :hear(state) => next.hear(states[state % states.size].gossip())
     :open_ballot => next.open_ballot()
-    :propose(reports, askers, may_drop) => if Plan.of(
+    :propose(reports, askers, is_stale) => if Plan.of(
       next.members(),
       next.standing(),
       next.election.me,
       reports,
     ) is some(plan) {
-      _ = next.propose(plan.admitting(askers), may_drop)
+      _ = next.propose(plan.admitting(askers), is_stale)
     }
     :count_votes => next.count_votes()
   }

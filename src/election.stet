@@ -1,7 +1,17 @@
-// One console's part in the vote on one session's successor. This is single-decree Paxos, except
-// that consoles don't send requests and replies. Each keeps a table of everyone's latest stance and
-// passes the whole table on, so a lost message needs no retry, and a proposer can count the votes
-// of consoles that it only reaches through others.
+// One console's part in the vote on one session's successor. This is single-decree Paxos, with two
+// differences.
+//
+// First, consoles don't send requests and replies. Each keeps a table of everyone's latest stance
+// and passes the whole table on, so a lost message needs no retry, and a proposer can count the
+// votes of consoles that it only reaches through others.
+//
+// Second, a proposer can drop its backers' latest plan. Paxos would always take that over, and so
+// could remove a player for a link that healed long ago. `vote_to_take_over` drops a plan if both
+// of these hold:
+// - It `has_failed`: the stances show that it can't have had a majority. This alone keeps agreement
+//   safe. The proofs say that a proposer `is_free` if the latest plan has failed, or there's none.
+// - It `is_stale`: the session has outlived it, by the caller's clock (staleness.stet). This is
+//   only timing, and agreement.stet proves that the vote is safe whatever the caller says.
 import ./group { Group, Player, max_players }
 import ./plan { Plan }
 
@@ -83,13 +93,14 @@ pub fn Election.can_propose(self) -> Bool {
 }
 
 // Puts a plan to the vote, if `can_propose` allows it. That's `wanted`, unless there's an earlier
-// plan to take over, and then the result is the ballot that it came from.
-pub fn Election.propose(edit self, wanted: Plan, may_drop: Bool = false) -> Ballot? {
+// plan to take over, and then the result is the ballot that it came from. `is_stale` is about the
+// plan of `latest_vote`.
+pub fn Election.propose(edit self, wanted: Plan, is_stale: Bool) -> Ballot? {
   claim @only_moved_itself(old self) and @ballot() == (old self).ballot()
   claim if (old self).can_propose() {
     @own().vote is some(vote)
       and vote.ballot == @ballot()
-      and match (old self).vote_to_take_over(may_drop) {
+      and match (old self).vote_to_take_over(is_stale) {
         some(earlier) => vote.plan == earlier.plan
         none => vote.plan == wanted
       }
@@ -98,17 +109,17 @@ pub fn Election.propose(edit self, wanted: Plan, may_drop: Bool = false) -> Ball
   }
 
   if not @can_propose() { return none }
-  earlier = @vote_to_take_over(may_drop)
+  earlier = @vote_to_take_over(is_stale)
   plan = if earlier is some(vote) { vote.plan } else { wanted }
   @stances[@me].vote = Vote { ballot: @ballot(), plan }
   earlier?.ballot
 }
 
-// The backers' latest plan may already have been ratified somewhere, so it's taken over. Whatever
-// the caller wishes, it's only dropped if it's known to have failed.
-pub fn Election.vote_to_take_over(self, may_drop: Bool) -> Vote? {
+// The backers' latest plan may already have been ratified somewhere, so it's taken over. However
+// stale it is, it's only dropped if it's known to have failed.
+pub fn Election.vote_to_take_over(self, is_stale: Bool) -> Vote? {
   vote = try @latest_vote()
-  if may_drop and @has_failed(vote) { none } else { vote }
+  if is_stale and @has_failed(vote) { none } else { vote }
 }
 
 // Whether the vote's plan can never have a majority, in that ballot or an earlier one.

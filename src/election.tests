@@ -20,7 +20,7 @@ test "three of five ratify a plan, even through a relay, and two can't" {
   expect not consoles[0].can_propose()
   relay(edit consoles, [1, 2, 1, 0])
   expect consoles[0].can_propose()
-  expect consoles[0].propose(plan) is none
+  expect consoles[0].propose(plan, is_stale: false) is none
 
   relay(edit consoles, [0, 1, 0, 1])
   expect consoles.all(console => console.outcome() is none)
@@ -34,9 +34,9 @@ test "a proposer gets one plan for each ballot" {
   consoles[0].open_ballot()
   relay(edit consoles, [0, 1, 0])
   expect not consoles[1].can_propose()
-  _ = consoles[0].propose(plan_without(2, first_players(3)))
+  _ = consoles[0].propose(plan_without(2, first_players(3)), is_stale: false)
   before = consoles[0].stances
-  _ = consoles[0].propose(plan_without(1, first_players(3)))
+  _ = consoles[0].propose(plan_without(1, first_players(3)), is_stale: false)
   expect consoles[0].stances == before
 }
 
@@ -44,7 +44,7 @@ test "a console that has backed a rival ignores the lower ballot's plan" {
   var consoles = elections(3)
   consoles[0].open_ballot()
   relay(edit consoles, [0, 1, 0])
-  _ = consoles[0].propose(plan_without(2, first_players(3)))
+  _ = consoles[0].propose(plan_without(2, first_players(3)), is_stale: false)
   consoles[2].open_ballot()
   relay(edit consoles, [2, 1])
   relay(edit consoles, [0, 1])
@@ -56,13 +56,13 @@ test "a rival takes over a plan that was ratified behind its back" {
   plan = plan_without(2, first_players(3))
   consoles[0].open_ballot()
   relay(edit consoles, [0, 1, 0])
-  _ = consoles[0].propose(plan)
+  _ = consoles[0].propose(plan, is_stale: false)
   relay(edit consoles, [0, 1])
   expect consoles[1].outcome()?.vote.plan == plan
 
   consoles[2].open_ballot()
   relay(edit consoles, [2, 1, 2])
-  expect consoles[2].propose(plan_without(0, first_players(3))) == 8
+  expect consoles[2].propose(plan_without(0, first_players(3)), is_stale: false) == 8
   expect consoles[2].stances[2].vote == Vote { ballot: 10, plan }
 }
 
@@ -82,7 +82,7 @@ fn outbid_plan(count: Int) -> List<Election> {
   var consoles = elections(count)
   consoles[0].open_ballot()
   relay(edit consoles, first_players(count).players() + [0])
-  _ = consoles[0].propose(plan_without(count - 1, first_players(count)))
+  _ = consoles[0].propose(plan_without(count - 1, first_players(count)), is_stale: false)
   consoles[count - 1].open_ballot()
   consoles
 }
@@ -93,13 +93,13 @@ test "a plan that only half voted for can be dropped, though one of the rest has
   relay(edit consoles, [3, 2])
   consoles[2].open_ballot()
   relay(edit consoles, [2, 1, 0, 2])
-  (wanted, may_drop) = (plan_without(0, first_players(4)), each(true, false))
-  _ = consoles[2].propose(wanted, may_drop)
-  expect (consoles[2].stances[2].vote?.plan == wanted) == may_drop
+  (wanted, is_stale) = (plan_without(0, first_players(4)), each(true, false))
+  _ = consoles[2].propose(wanted, is_stale)
+  expect (consoles[2].stances[2].vote?.plan == wanted) == is_stale
 }
 
 test "a plan can't be dropped while somebody's vote could have made its majority" {
   var consoles = outbid_plan(3)
   relay(edit consoles, [2, 0, 2])
-  expect consoles[2].propose(plan_without(0, first_players(3)), may_drop: true) == 8
+  expect consoles[2].propose(plan_without(0, first_players(3)), is_stale: true) == 8
 }

@@ -71,10 +71,10 @@ pub fn Membership.open_ballot(edit self) {
 }
 
 // Returns the earlier ballot whose plan was proposed in place of `wanted`, if there was one.
-pub fn Membership.propose(edit self, wanted: Plan, may_drop: Bool = false) -> Ballot? {
+pub fn Membership.propose(edit self, wanted: Plan, is_stale: Bool) -> Ballot? {
   require wanted.previous == @members()
 
-  @election.propose(wanted, may_drop)
+  @election.propose(wanted, is_stale)
 }
 
 // Starts the next session, if a majority is known to have voted for it.

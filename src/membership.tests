@@ -17,7 +17,10 @@ fn vote_out(edit consoles: List<Membership>, leaver: Player, route: [Player]) {
   proposer = route[0]
   consoles[proposer].open_ballot()
   relay(edit consoles, route)
-  _ = consoles[proposer].propose(plan_without(leaver, consoles[proposer].members()))
+  _ = consoles[proposer].propose(
+    plan_without(leaver, consoles[proposer].members()),
+    is_stale: false,
+  )
   relay(edit consoles, route)
 }
 
@@ -48,7 +51,7 @@ test "votes from an earlier session don't count in a later one" {
   var consoles = founders(3)
   consoles[0].open_ballot()
   relay(edit consoles, [0, 1, 0])
-  _ = consoles[0].propose(plan_without(2, first_players(3)))
+  _ = consoles[0].propose(plan_without(2, first_players(3)), is_stale: false)
   late = consoles[0].gossip()
   relay(edit consoles, [0, 1])
   consoles[1].hear(late)

@@ -303,9 +303,9 @@ fn Node.propose(edit self, plan: Plan, now: Duration, edit events: List<Event>) 
   claim is_own_step(old @membership, @membership) and @membership.remembers(old @membership)
   claim @bears_out_new(events, old events)
 
-  may_drop =
+  is_stale =
     @membership.election.latest_vote() is some(earlier) and @plan_watch.is_stale(earlier.plan)
-  taken_from = @membership.propose(plan, may_drop)
+  taken_from = @membership.propose(plan, is_stale)
   election = @membership.election
   vote = election.stances[election.me].vote else panic("a proposer votes for its own plan")
   events.push(:proposed(@membership.session() + 1, vote, taken_from))

@@ -1,4 +1,5 @@
-// Tells which plans a session has outlived, by when one console first knew of them.
+// Tells which plans a session has outlived, by when one console first knew of them. This is only
+// timing: the heading of election.stet says what makes it safe to drop a plan.
 import ./election { Stances }
 import ./plan { Plan }
 
