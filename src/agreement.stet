@@ -22,27 +22,10 @@ pub type Action =
 // Returns every state that any console was ever in.
 pub fn run(founders: Group, schedule: [(Player, Action)]) -> List<Membership> {
   // One session number never has two plans, on any two consoles, at any two times.
-  claim every a in result, b in result {
-    every n in 0..min(a.history.size, b.history.size) {
-      a.history[n].vote.plan == b.history[n].vote.plan
-    }
-  }
+  claim every a in result, b in result { have_same_plans(a, b) }
 
-  // Each session was ratified by a majority of the one before, and each of them cast that vote.
-  claim every state in result {
-    every n, won in state.history {
-      won.vote.plan.previous == roster(founders, state.history, n)
-        and won.voters.is_majority_of(won.vote.plan.previous)
-        and every voter in 0..max_players {
-          if won.voters.has(voter) { has_cast(result, voter, n, won.vote) }
-        }
-    }
-  }
-
-  // A console plays with the group that it last saw ratified.
-  claim every state in result {
-    state.members() == roster(founders, state.history, state.history.size)
-  }
+  // Nobody plays in a session that a majority of the one before didn't vote for.
+  claim every state in result { is_ratified(state, founders, result) }
 
   var consoles = List<Membership>()
   for player in 0..max_players {

@@ -213,23 +213,9 @@ proof fn explained_states_agree(past: Past, consoles: [Membership], states: [Mem
     history_is_ratified(past, state)
   }
 
-  claim every state in states {
-    every n, won in state.history {
-      won.vote.plan.previous == roster(past.founders, state.history, n)
-        and won.voters.is_majority_of(won.vote.plan.previous)
-        and every voter in 0..max_players {
-          if won.voters.has(voter) { has_cast(states, voter, n, won.vote) }
-        }
-    }
-  } by {
+  claim every state in states { is_ratified(state, past.founders, states) } by {
     history_is_ratified(past, state)
     votes_were_cast(past, states, state)
-  }
-
-  claim every state in states {
-    state.members() == roster(past.founders, state.history, state.history.size)
-  } by {
-    history_is_ratified(past, state)
   }
 }
 
