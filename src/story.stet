@@ -97,13 +97,8 @@ fn Story.add_ratification(
   votes = "{won.voters.size()} of {plan.previous.size()} votes in ballot {@label(won.vote.ballot)}"
   @add(time, "Session {session} is {verdict}: {@cast.name(counter)} counts {votes}.")
   @add_detail("Voted: {@cast.list(won.voters.players())}.")
-  if plan.keeps_roster() {
-    old_host = @host_of(session - 1)
-    @add(time, "{@cast.name(plan.host)} takes over as host from {@cast.name(old_host)}.")
-    @add_detail(@cast.explain_host(plan))
-  } else {
-    for line in @cast.explain(plan) { @add_detail(line) }
-  }
+  if @cast.announce(plan, @host_of(session - 1)) is some(news) { @add(time, news) }
+  for line in @cast.explain(plan) { @add_detail(line) }
 }
 
 fn Story.add_if_moved(edit self, time: Duration, player: Player, session: Int, how: Str) {

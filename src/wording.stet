@@ -25,7 +25,14 @@ pub fn Cast.summarize(self, plan: Plan) -> Text {
   changes.join(", ")
 }
 
+// Returns the line that goes above a plan's explanation. Only a change of host has one.
+pub fn Cast.announce(self, plan: Plan, old_host: Player) -> Text? {
+  if not plan.keeps_roster() { return none }
+  "{@name(plan.host)} takes over as host from {@name(old_host)}."
+}
+
 pub fn Cast.explain(self, plan: Plan) -> List<Text> {
+  if plan.keeps_roster() { return [@explain_host(plan)] }
   var lines: List<Text> = ["Staying: {@list(plan.staying.players())}."]
   if plan.joining != nobody { lines.push("Joining: {@list(plan.joining.players())}.") }
   lines.push(@explain_host(plan))
@@ -33,7 +40,7 @@ pub fn Cast.explain(self, plan: Plan) -> List<Text> {
   lines
 }
 
-pub fn Cast.explain_host(self, plan: Plan) -> Text {
+fn Cast.explain_host(self, plan: Plan) -> Text {
   others = plan.members.players().filter(member => member != plan.host)
   cohorts = plan.next_standing().cohorts
   runner_up = others.min_by(

@@ -60,3 +60,12 @@ test "a leaver's reason speaks only of old members, and a newcomer may host" {
     "  The largest group with Dee has 2, and 3 stay.",
   ]
 }
+
+test "only a change of host is announced, and its explanation is just the host's line" {
+  var reports = reports_without([])
+  set_link(edit reports, 0, 1, :two_way(400ms))
+  plan = plan_for(3, reports)
+  expect Cast { names }.announce(plan, 0) == "Cy takes over as host from Ann."
+  expect explained(plan) == ["Host: Cy, whose worst round trip is 40ms. Ann's is 400ms."]
+  expect Cast { names }.announce(plan_without(0, first_players(3)), 0) is none
+}
