@@ -154,6 +154,12 @@ pub fn Plan.leavers(self) -> List<Player> {
   @previous.players().filter(player => not @members.has(player))
 }
 
+// Returns the member who would be the next best host, unless the host is alone.
+pub fn Plan.runner_up(self) -> Player? {
+  others = @members.players().filter(member => member != @host)
+  best_candidate(others, @members, @reports, @next_standing())
+}
+
 // Returns the longest delay between `player` and a member of `group` that it connects to.
 pub fn worst_delay(player: Player, group: Group, reports: Reports) -> Duration {
   claim every peer in 0..max_players {
@@ -200,6 +206,16 @@ fn best_host(group: Group, reports: Reports, standing: Standing, newcomers: Grou
     none => every player in 0..max_players { not group.has(player) }
   }
 
-  cohorts = standing.after_joining(newcomers).cohorts
-  group.players().min_by(player => (worst_delay(player, group, reports), cohorts[player]))
+  best_candidate(group.players(), group, reports, standing.after_joining(newcomers))
+}
+
+// Ranks hosts for `group` by their worst-case delays, and then by standing. The candidates come in
+// the order of their numbers, which settles a tie within a cohort.
+fn best_candidate(
+  candidates: [Player],
+  group: Group,
+  reports: Reports,
+  standing: Standing,
+) -> Player? {
+  candidates.min_by(player => (worst_delay(player, group, reports), standing.cohorts[player]))
 }

@@ -41,12 +41,7 @@ pub fn Cast.explain(self, plan: Plan) -> List<Text> {
 }
 
 fn Cast.explain_host(self, plan: Plan) -> Text {
-  others = plan.members.players().filter(member => member != plan.host)
-  cohorts = plan.next_standing().cohorts
-  runner_up = others.min_by(
-    member => (worst_delay(member, plan.members, plan.reports), cohorts[member])
-  ) else return "Host: {@name(plan.host)}, who is alone."
-
+  runner_up = plan.runner_up() else return "Host: {@name(plan.host)}, who is alone."
   best = worst_delay(plan.host, plan.members, plan.reports)
   next_best = worst_delay(runner_up, plan.members, plan.reports)
   comparison = if next_best == best {
