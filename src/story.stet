@@ -79,9 +79,9 @@ fn Story.add_event(edit self, time: Duration, player: Player, event: Event) {
         @add_ratification(time, player, session, "ratified AGAIN, differently", won)
       }
 
-      @add_if_moved(time, player, session, "by counting the votes")
+      @add_seat_change(time, player, session, "by counting the votes")
     }
-    :learned(session, from) => @add_if_moved(time, player, session, "from {@cast.name(from)}")
+    :learned(session, from) => @add_seat_change(time, player, session, "from {@cast.name(from)}")
   }
 }
 
@@ -101,7 +101,8 @@ fn Story.add_ratification(
   for line in @cast.explain(plan) { @add_detail(line) }
 }
 
-fn Story.add_if_moved(edit self, time: Duration, player: Player, session: Int, how: Str) {
+// Adds a line if the news of `session` is that the player has joined or left.
+fn Story.add_seat_change(edit self, time: Duration, player: Player, session: Int, how: Str) {
   has_seat = @plan_of(session).members.has(player)
   if has_seat == @seated.has(player) { return }
   if has_seat { @seated.add(player) } else { @seated.swap_remove(player) }

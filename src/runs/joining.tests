@@ -5,7 +5,7 @@ import ../wiring { Players, Wiring, joining_line, names, random_links, staying_l
 import ./harness { explanations, play, told, uneven_links }
 
 // Returns "joins." or "leaves." for each time that `name` finds out.
-fn moves(story: Str, name: Str) -> List<Text> {
+fn seat_changes(story: Str, name: Str) -> List<Text> {
   story.lines()
     .filter(line => line.contains("  {name} finds out "))
     .map(line => "{line.cut_last(' ').1 else ""}")
@@ -250,7 +250,7 @@ test "an asker that's admitted and removed unawares only finds out when it next 
   expect missed.ends_with(
     "D: waiting to join, not connected with A, B or C, and unaware of session 2.\n"
   )
-  expect moves(told("{lines}at 12s heal D - *"), "D") == ["joins."]
+  expect seat_changes(told("{lines}at 12s heal D - *"), "D") == ["joins."]
 }
 
 test "the story matches the real links as guests join, players leave, and they all come back" (
@@ -350,7 +350,7 @@ test "a player who comes back stands last" {
   ]
   expect story.lines()
     .any(line => line.starts_with(" 15.") and line.contains("Session 3 is ratified"))
-  expect moves(story, "A") == ["leaves.", "joins.", "leaves."]
+  expect seat_changes(story, "A") == ["leaves.", "joins.", "leaves."]
   expect story.contains("  A: waiting to join, not connected with D.\n")
 }
 
