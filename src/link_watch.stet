@@ -28,8 +28,17 @@ pub fn LinkWatch.observe(edit self, reports: Reports, now: Duration) {
     if @has_link(a, b) and a != b { reports.delay(a, b) is not none }
   }
 
+  @observe_ends(reports, now)
   for player in 0..max_players {
+    invariant every a: Player, b: Player {
+      if b < a < player and @has_link(a, b) { reports.delay(a, b) is not none }
+    }
+
     for peer in 0..player {
+      invariant every a: Player, b: Player {
+        if b < a and (a, b) < (player, peer) and @has_link(a, b) { reports.delay(a, b) is not none }
+      }
+
       edit spell = @spells[player][peer]
       if reports.delay(player, peer) is none {
         if spell is not :apart(_) { spell = :apart(now) }
@@ -38,8 +47,6 @@ pub fn LinkWatch.observe(edit self, reports: Reports, now: Duration) {
       }
     }
   }
-
-  @observe_ends(reports, now)
 }
 
 // A first report counts as a step forward, whatever it says, since every link starts silent.

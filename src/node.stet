@@ -162,7 +162,19 @@ pub fn Node.tick(edit self, now: Duration, edit events: List<Event>) -> Packet {
   reports = @monitor.reports(now)
   status = @status_by(reports)
   @observe(status, reports, now)
-  if @goal(status, now) is some(goal) { @campaign(goal, reports, now, edit events) }
+  if @goal(status, now) is some(goal) {
+    spec askers = @lobby.ready(@membership.members(), @link_watch, now)
+    proof group.has_somebody(askers)
+    prove every asker: Player {
+      if askers.has(asker) {
+        not @membership.members().has(asker)
+          and reports.connects_with_all(asker, @membership.members())
+      }
+    }
+
+    prove goal is :change_host or not @has_no_roster_change(goal, reports, now)
+    @campaign(goal, reports, now, edit events)
+  }
 
   probe = if @is_asking() { @monitor.request(now) } else { @monitor.probe(now) }
   Packet { gossip: @membership.gossip(), probe }
@@ -220,6 +232,18 @@ pub fn Node.open_ballot(edit self, now: Duration, edit events: List<Event>) {
 }
 
 fn Node.observe(edit self, status: Status, reports: Reports, now: Duration) {
+  claim @host_watch.margin == old @host_watch.margin
+  claim @host_watch.sees_slow_host()
+    == (@host_watch.margin is some(margin)
+      and is_slow(@host(), @membership.members(), reports, margin))
+  claim every player: Player {
+    @lobby.has_asker(player) == @monitor.askers(@membership.members()).has(player)
+  }
+
+  claim every a: Player, b: Player {
+    if @link_watch.has_link(a, b) and a != b { reports.delay(a, b) is not none }
+  }
+
   members = @membership.members()
   @link_watch.observe(reports, now)
   @lobby.observe(@monitor.askers(members), now)
@@ -256,8 +280,10 @@ fn Node.campaign(edit self, goal: Goal, reports: Reports, now: Duration, edit ev
   claim is_own_step(old @membership, @membership) and @membership.remembers(old @membership)
   claim @bears_out_new(events, old events)
   claim @proposed_only_from(reports, old @membership)
-  claim if @new_plan(old @membership) is some(plan) {
-    plan == (old self).plan_for(goal, reports, now)
+  claim if @new_plan(old @membership) is some(plan) and plan.keeps_roster() {
+    plan.members == (old @membership).members()
+      and plan.reports == reports
+      and (old self).has_no_roster_change(goal, reports, now)
   }
 
   match @tactic(goal, now) {
@@ -292,6 +318,10 @@ fn Node.is_ballot_fit_for(self, goal: Goal, now: Duration) -> Bool {
 }
 
 fn Node.plan_for(self, goal: Goal, reports: Reports, now: Duration) -> Plan {
+  claim result.previous == @membership.members() and result.reports == reports
+  claim result.proposer == @membership.election.me and result.standing == @membership.standing()
+  claim if result.keeps_roster() { @has_no_roster_change(goal, reports, now) }
+
   plan = @best_plan(reports)
   match goal {
     :remove | :admit => plan.admitting(@lobby.ready(plan.staying, @link_watch, now))
@@ -351,6 +381,16 @@ pub spec fn Node.new_plan(self, before: Membership) -> Plan? {
   }
 
   vote.plan
+}
+
+// Every pair connects, and no asker that would be weighed for `goal` could join.
+spec fn Node.has_no_roster_change(self, goal: Goal, reports: Reports, now: Duration) -> Bool {
+  members = @membership.members()
+  is_supported(members, members, reports) and every asker: Player {
+    if goal is not :change_host and @lobby.ready(members, @link_watch, now).has(asker) {
+      members.has(asker) or not reports.connects_with_all(asker, members)
+    }
+  }
 }
 
 // Each ratification that has been added to `events` is in this console's history.
