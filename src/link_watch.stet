@@ -30,10 +30,6 @@ pub fn LinkWatch.observe(edit self, reports: Reports, now: Duration) {
 
   @observe_ends(reports, now)
   for player in 0..max_players {
-    invariant every a: Player, b: Player {
-      if b < a < player and @has_link(a, b) { reports.delay(a, b) is not none }
-    }
-
     for peer in 0..player {
       invariant every a: Player, b: Player {
         if b < a and (a, b) < (player, peer) and @has_link(a, b) { reports.delay(a, b) is not none }

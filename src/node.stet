@@ -172,6 +172,7 @@ pub fn Node.tick(edit self, now: Duration, edit events: List<Event>) -> Packet {
       }
     }
 
+    // So only a change of host can keep the roster, and that needs a slow host.
     prove goal is :change_host or not @has_no_roster_change(goal, reports, now)
     @campaign(goal, reports, now, edit events)
   }

@@ -214,7 +214,6 @@ proof fn explained_states_agree(past: Past, consoles: [Membership], states: [Mem
   }
 
   claim every state in states { is_ratified(state, past.founders, states) } by {
-    history_is_ratified(past, state)
     votes_were_cast(past, states, state)
   }
 }
