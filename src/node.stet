@@ -81,7 +81,7 @@ pub fn Node.shown_status(self, now: Duration) -> Status {
 
 // Returns what the console acts on, which makes no exception for the first second. `tick` relies
 // on :playing to mean that every pair connects, and has to time trouble from the first reports, or
-// a link that's broken from the start would be dealt with later.
+// a link that's broken from the start could be dealt with later.
 fn Node.status_by(self, reports: Reports) -> Status {
   claim if is_supported(@membership.members(), @membership.members(), reports) {
     result is not :deciding

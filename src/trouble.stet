@@ -15,7 +15,7 @@ const settling_time = 2s
 // report it. Each gets as long as a link that has gone quiet gets to come back.
 const step_time = silence_limit + settling_time
 
-// Trouble that hasn't settled for this long is overdue.
+// Trouble that hasn't settled for this long is overdue. The best groups are remembered as long.
 const max_churn = 10s
 
 // A pair that has been apart for this long on end has a dead link, and not one that's flapping.
