@@ -15,6 +15,13 @@ test "the sample scenarios" {
   expect told(sample("{name}.txt")) == sample("{name}.out")
 }
 
+const readme: [u8] = embed "../README.md"
+
+test "the README's example runs as shown" {
+  text = "players Ann Bo Cy Dee\nat 2s cut Cy - Dee\nrun 10s\n"
+  expect readme.contains("<<'END'\n{text}END\n") and readme.contains("```text\n{told(text)}```")
+}
+
 test "the ending says who is still deciding" {
   expect told("players Ann Bo Cy\ncut Bo - Cy\nrun 1s")
     .ends_with("Ann, Bo and Cy: in session 1, with broken links and no decision yet.\n")
