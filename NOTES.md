@@ -45,7 +45,7 @@ These add to what README.md says.
   removed and the session waits.
 - A removal waits while two members who don't connect came apart in the last 2s, or came a step
   closer in the last 3s. The steps are an end's first report, hearing the peer, learning that it's
-  heard, and joining the session. What askers do never changes the wait.
+  heard, and joining the session. Only the members' links count, and not the askers'.
 - If flapping links put off a removal for 10s, it's proposed as soon as the best group is as large
   as any in the last 10s. If some pair has been apart for 5s on end, it mustn't lose a tie to one of
   those either. Whoever's link is down at that moment can be removed, however brief the fault, so
